@@ -1,0 +1,24 @@
+# Notes
+
+## Open questions
+SPEC.md doesn't settle these. Each has the answer that the package gives today.
+
+- **What is one swap?** Putting one unit into one position. So fitting a spare is one swap, and
+  exchanging two working units is two. This is the stricter reading: a plan also stays within the
+  allowance if an exchange is meant to count as one.
+- **What if more units reach their limits than the allowance can replace?** Taking a unit out and
+  leaving its position empty isn't a swap. Otherwise the allowance could force a unit past its limit.
+- **Which of two units with different limits is fresher?** The one with more life left (limit minus
+  wear), and not the one that has used the smaller share of its limit.
+- **Are replacements part of the plan?** No. It uses only the units that it was given, and says when
+  each needs replacing. A caller who buys one plans again.
+
+## Rules that must always hold
+1. A unit is never in two positions at once, or in a position that it doesn't fit.
+2. No service asks for more swaps than I allowed.
+3. No unit is run past its wear limit.
+4. Every empty position is reported as a shortage, and no more are empty than that service's units
+   and swaps make necessary.
+5. A unit's projected wear is exactly its starting wear plus the rates of the positions it served.
+6. If I do the listed work at each service, I get the layout that the plan shows.
+7. I'm told to replace a unit on the first service date that it's worn out, and it isn't used after.
