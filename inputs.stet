@@ -1,0 +1,109 @@
+// What a caller tells the planner, and the ways in which that can be wrong.
+
+import time { Date }
+
+// The planner multiplies lives by rates and adds up the products, and this keeps those sums exact.
+pub const max_wear = 1_000_000_000_000_000
+
+// An amount of wear, in whatever measure the caller likes, such as kilometers or running hours.
+pub type Wear = Int where 0 <= it <= max_wear
+
+pub type Count = Int where it >= 0
+pub type Positive = Int where it >= 1
+
+// Where a unit may go: in any position, or only in those with these names.
+pub type Fit = anywhere | only(List<Text>)
+
+// A tire, a pump or a filter. It may be worn up to its limit exactly, and no further.
+pub data Unit { name: Text, limit: Wear, wear: Wear = 0, fits: Fit = :anywhere }
+
+// A place for one unit, which gains `rate` wear in each period that it serves there. `holds` names
+// the unit that's there now. A unit that no position holds is a spare.
+pub data Position { name: Text, rate: Wear, holds: Text? = none }
+
+// The time from one service to the next, which is the length of a period.
+pub type Interval = days(Positive) | months(Positive)
+
+// Each period begins with a service, and the first is on `start`. A swap puts one unit into one
+// position, so fitting a spare takes one, and exchanging two working units takes two.
+pub data Request {
+  units: List<Unit>,
+  positions: List<Position>,
+  swaps_per_service: Count,
+  start: Date,
+  interval: Interval,
+  periods: Count,
+}
+
+// Why a request was refused. Each text is the name at fault.
+pub type Problem =
+  | duplicate_unit(Text)
+  | duplicate_position(Text)
+  | unknown_unit(Text)
+  | unknown_position(Text)
+  | held_twice(Text)
+  | ends_too_late
+
+pub Problem is Shown {
+  fn text(self) -> Text {
+    match self {
+      :duplicate_unit(name) => "two units are named \"{name}\""
+      :duplicate_position(name) => "two positions are named \"{name}\""
+      :unknown_unit(name) => "a position holds \"{name}\", but no unit has that name"
+      :unknown_position(name) => "a unit fits \"{name}\", but no position has that name"
+      :held_twice(name) => "two positions hold \"{name}\""
+      :ends_too_late => "the plan would end after the year 9999"
+    }
+  }
+}
+
+pub fn Unit.fits_in(self, position: Position) -> Bool {
+  match @fits {
+    :anywhere => true
+    :only(names) => names.has(position.name)
+  }
+}
+
+// Fails unless each name means one thing, and each unit starts in at most one position.
+pub fn check_names(units: [Unit], positions: [Position]) fails Problem {
+  var unit_names = Set<Text>(), position_names = Set<Text>(), held = Set<Text>()
+  for unit in units {
+    if unit_names.has(unit.name) { fail :duplicate_unit(unit.name) }
+    unit_names.add(unit.name)
+  }
+
+  for position in positions {
+    if position_names.has(position.name) { fail :duplicate_position(position.name) }
+    position_names.add(position.name)
+    name = position.holds else continue
+    if not unit_names.has(name) { fail :unknown_unit(name) }
+    if held.has(name) { fail :held_twice(name) }
+    held.add(name)
+  }
+
+  for unit in units {
+    :only(names) = unit.fits else continue
+    for name in names {
+      if not position_names.has(name) { fail :unknown_position(name) }
+    }
+  }
+}
+
+// Returns the first day of each period, and then the day after the last period.
+pub fn service_dates(start: Date, interval: Interval, periods: Count) -> List<Date> fails Problem {
+  var dates = List<Date>()
+  for period in 0..=periods {
+    dates.push(service_date(start, interval, period) else fail :ends_too_late)
+  }
+
+  dates
+}
+
+// Counts from the start and not from the last service, so that a plan which starts on the 31st
+// returns to the 31st after February.
+fn service_date(start: Date, interval: Interval, period: Count) -> Date? {
+  match interval {
+    :days(count) => start.plus_days(try count.checked_mul(period))
+    :months(count) => start.plus_months(try count.checked_mul(period))
+  }
+}
