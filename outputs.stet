@@ -1,0 +1,25 @@
+// What the planner returns.
+
+import time { Date }
+import ./inputs { Wear }
+
+// Put `unit` into `position`. `replaces` is the unit that was there when the service began, which
+// becomes a spare unless another swap puts it somewhere else.
+pub data Swap { position: Text, unit: Text, replaces: Text? }
+
+// Take `unit` out of `position`, and put nothing in its place. This doesn't count as a swap.
+pub data Removal { position: Text, unit: Text }
+
+// A service on the day `start`, and the running that follows it, up to the day before `end`.
+pub data Period {
+  start: Date,
+  end: Date,
+  swaps: List<Swap>,
+  removals: List<Removal>,
+  // The unit in each position after the service, in the order of the request's positions.
+  layout: List<Text?>,
+  // The names of the positions that stay empty.
+  shortages: List<Text>,
+  // Each unit's wear when the period ends, in the order of the request's units.
+  wear: List<Wear>,
+}

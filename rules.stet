@@ -1,0 +1,114 @@
+// The terms that the claims use. None of this is compiled, and it calls none of the code that it
+// judges.
+
+import ./inputs { Position, Request, Unit }
+import ./outputs { Period, Removal, Swap }
+
+pub spec fn has_no_unit_twice(layout: [Text?]) -> Bool {
+  every a in 0..layout.size {
+    every b in 0..a { layout[a] is none or layout[a] != layout[b] }
+  }
+}
+
+// Whether each position is empty, or has one of the request's units that's allowed there.
+pub spec fn is_compatible(request: Request, layout: [Text?]) -> Bool {
+  layout.size == request.positions.size and every at, position in request.positions {
+    layout[at] is none
+      or any unit in request.units { layout[at] == unit.name and is_allowed(unit, position) }
+  }
+}
+
+pub spec fn is_allowed(unit: Unit, position: Position) -> Bool {
+  if unit.fits is :only(names) { names.has(position.name) } else { true }
+}
+
+// The sum of the rates of the positions that a unit has in one layout.
+pub spec fn wear_in(positions: [Position], layout: [Text?], unit: Text) -> Int {
+  range_list(0, min(positions.size, layout.size))
+    .sum(at => if layout[at] == unit { positions[at].rate } else { 0 })
+}
+
+// Whether each unit that serves in a period ends it within its limit.
+pub spec fn keeps_limits(units: [Unit], period: Period) -> Bool {
+  period.wear.size == units.size and every at, unit in units {
+    if period.layout.has(unit.name) { period.wear[at] <= unit.limit }
+  }
+}
+
+// Whether the shortages are exactly the empty positions.
+pub spec fn reports_shortages(positions: [Position], layout: [Text?], shortages: [Text]) -> Bool {
+  layout.size == positions.size
+    and shortages == range_list(0, positions.size)
+      .filter(at => layout[at] is none)
+      .map(at => positions[at].name)
+}
+
+// Whether there's a swap for each position that gets a different unit, and no other swap.
+pub spec fn lists_swaps(
+  positions: [Position],
+  before: [Text?],
+  after: [Text?],
+  swaps: [Swap],
+) -> Bool {
+  before.size == positions.size
+    and after.size == positions.size
+    and swaps
+      == range_list(0, positions.size)
+        .filter(at => after[at] is not none and after[at] != before[at])
+        .map(at => Swap {
+          position: positions[at].name,
+          unit: after[at] else "",
+          replaces: before[at],
+        })
+}
+
+// Whether there's a removal for each position that becomes empty, and no other removal.
+pub spec fn lists_removals(
+  positions: [Position],
+  before: [Text?],
+  after: [Text?],
+  removals: [Removal],
+) -> Bool {
+  before.size == positions.size
+    and after.size == positions.size
+    and removals
+      == range_list(0, positions.size)
+        .filter(at => before[at] is not none and after[at] is none)
+        .map(at => Removal { position: positions[at].name, unit: before[at] else "" })
+}
+
+// Whether a period keeps every rule that concerns it alone, if it begins from the layout `before`.
+pub spec fn is_sound(request: Request, before: [Text?], period: Period) -> Bool {
+  has_no_unit_twice(period.layout)
+    and is_compatible(request, period.layout)
+    and period.swaps.size <= request.swaps_per_service
+    and lists_swaps(request.positions, before, period.layout, period.swaps)
+    and lists_removals(request.positions, before, period.layout, period.removals)
+    and reports_shortages(request.positions, period.layout, period.shortages)
+    and keeps_limits(request.units, period)
+}
+
+// Whether each period is sound, beginning from the layout that the one before it left.
+pub spec fn are_sound(request: Request, periods: [Period]) -> Bool {
+  every at, period in periods {
+    is_sound(request, layout_after(request, periods[..at]), period)
+  }
+}
+
+pub spec fn layout_after(request: Request, periods: [Period]) -> [Text?] {
+  if periods.last() is some(last) { last.layout } else { request.positions.map(p => p.holds) }
+}
+
+// A unit's starting wear, plus the rate of each position that it serves in these periods.
+pub spec fn wear_after(request: Request, unit: Unit, periods: [Period]) -> Int {
+  unit.wear + periods.sum(period => wear_in(request.positions, period.layout, unit.name))
+}
+
+// Whether each period projects exactly that wear for each unit.
+pub spec fn projects_exactly(request: Request, periods: [Period]) -> Bool {
+  every at, period in periods {
+    period.wear.size == request.units.size and every index, unit in request.units {
+      period.wear[index] == wear_after(request, unit, periods[..at + 1])
+    }
+  }
+}
