@@ -64,6 +64,18 @@ pub fn Unit.fits_in(self, position: Position) -> Bool {
   }
 }
 
+// A unit with less life than this is worn out, since it can't serve a period anywhere that wears
+// it. A position whose rate is 0 doesn't count, or a unit could sit there forever and never be
+// replaced.
+pub fn Unit.least_useful_life(self, positions: [Position]) -> Wear {
+  var least: Wear? = none
+  for position in positions {
+    if position.rate > 0 and @fits_in(position) { least = min(position.rate, least else max_wear) }
+  }
+
+  least else 0
+}
+
 // Fails unless each name means one thing, and each unit starts in at most one position.
 pub fn check_names(units: [Unit], positions: [Position]) fails Problem {
   var unit_names = Set<Text>(), position_names = Set<Text>(), held = Set<Text>()

@@ -23,3 +23,5 @@ pub data Period {
   // Each unit's wear when the period ends, in the order of the request's units.
   wear: List<Wear>,
 }
+
+pub data Plan { periods: List<Period> }

@@ -4,6 +4,10 @@
 pub module
 
 import ./inputs
+import ./ledger
+import ./outputs
+import ./planner/schedule
+import ./rules
 
 pub type Request = inputs.Request
 pub type Unit = inputs.Unit
@@ -14,3 +18,24 @@ pub type Wear = inputs.Wear
 pub type Count = inputs.Count
 pub type Positive = inputs.Positive
 pub type Problem = inputs.Problem
+
+pub type Plan = outputs.Plan
+pub type Period = outputs.Period
+pub type Swap = outputs.Swap
+pub type Removal = outputs.Removal
+
+// Returns the work for each service, and the wear that follows. Running out of units isn't a
+// failure: the plan reports it as shortages.
+pub fn plan(request: Request) -> Plan fails Problem {
+  claim if succeeds { result.periods.size == request.periods }
+  claim if succeeds { rules.are_sound(request, result.periods) }
+  claim if succeeds { rules.projects_exactly(request, result.periods) }
+
+  inputs.check_names(request.units, request.positions)
+  dates = inputs.service_dates(request.start, request.interval, request.periods)
+  periods = ledger.record(request, dates, schedule.choose_layouts(request)) catch breach {
+    panic("the planner broke a rule: {breach.name}")
+  }
+
+  Plan { periods }
+}

@@ -1,0 +1,67 @@
+// One service, while its layout is being decided. Nothing is really moved until the end, so a
+// position counts as one swap however often the planner changes its mind, or as none if it ends up
+// with the unit that it began with.
+
+import ./site { Layout, Site, State }
+
+// Give `position` this unit, or leave it empty.
+pub data Placement { position: Int, unit: Int? }
+
+pub type Service {
+  pub readonly site: read Site,
+  state: read State,
+  pub readonly layout: Layout,
+  is_spare: List<Bool>,
+  pub readonly swaps_left: Int,
+}
+
+// Begins by taking out each unit that can't serve another period where it is.
+pub fn Service.new(site: Site, state: State, allowance: Int) -> Service {
+  var layout = copy state.layout, is_spare = List.filled(state.lives.size, true)
+  for position, held in state.layout {
+    unit = held else continue
+    if site.can_serve(unit, state.lives[unit], position) {
+      is_spare[unit] = false
+    } else {
+      layout[position] = none
+    }
+  }
+
+  Service { site, state, layout, is_spare, swaps_left: allowance }
+}
+
+pub fn Service.can_serve(self, unit: Int, position: Int) -> Bool {
+  @site.can_serve(unit, @state.lives[unit], position)
+}
+
+// The units that are in no position, and aren't worn out.
+pub fn Service.spares(self) -> List<Int> {
+  var spares = List<Int>()
+  for unit, is_spare in @is_spare {
+    if is_spare and @state.lives[unit] >= @site.least_life[unit] { spares.push(unit) }
+  }
+
+  spares
+}
+
+// How many more swaps the service takes if `position` gets `unit`: 1, 0 or -1.
+pub fn Service.extra_swaps(self, position: Int, unit: Int?) -> Int {
+  @swaps_for(position, unit) - @swaps_for(position, @layout[position])
+}
+
+fn Service.swaps_for(self, position: Int, unit: Int?) -> Int {
+  if unit is none or unit == @state.layout[position] { 0 } else { 1 }
+}
+
+// Makes the placements all at once. A unit that's displaced and not placed again becomes a spare.
+pub fn Service.place(edit self, placements: [Placement]) {
+  for placement in placements {
+    if @layout[placement.position] is some(unit) { @is_spare[unit] = true }
+  }
+
+  for placement in placements {
+    @swaps_left -= @extra_swaps(placement.position, placement.unit)
+    @layout[placement.position] = placement.unit
+    if placement.unit is some(unit) { @is_spare[unit] = false }
+  }
+}

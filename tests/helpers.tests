@@ -1,0 +1,26 @@
+import rotation { Fit, Period, Position, Request, Unit }
+import time { Date }
+
+pub fn unit(name: Str, limit: Int, wear: Int = 0, take fits: Fit = :anywhere) -> Unit {
+  Unit { name, limit, wear, fits }
+}
+
+pub fn position(name: Str, rate: Int, take holds: Text? = none) -> Position {
+  Position { name, rate, holds }
+}
+
+// A request with a service each day from 2027-01-01.
+pub fn daily(
+  take units: List<Unit>,
+  take positions: List<Position>,
+  swaps: Int,
+  periods: Int,
+) -> Request {
+  start = Date { year: 2027, month: 1, day: 1 }
+  Request { units, positions, swaps_per_service: swaps, start, interval: :days(1), periods }
+}
+
+// Writes each period's layout as a word, with "-" for an empty position, as in "ab b-".
+pub fn layouts(periods: [Period]) -> Text {
+  periods.map(period => period.layout.map(held => held else "-").join("")).join(" ")
+}
