@@ -1,6 +1,7 @@
 // Chooses the layout for each period in turn.
 
 import ../inputs { Request }
+import ./exchange { exchange }
 import ./fill { fill }
 import ./service { Service }
 import ./site { Layout, Site, State }
@@ -19,8 +20,10 @@ pub fn choose_layouts(request: Request) -> List<List<Text?>> {
   layouts
 }
 
+// The units with the most life left have the highest priority, which evens out their lives.
 fn next_layout(site: Site, state: State) -> Layout {
   var service = Service.new(site, state, site.allowance)
   fill(edit service, state.lives)
+  exchange(edit service, state.lives)
   service.layout
 }

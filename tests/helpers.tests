@@ -24,3 +24,16 @@ pub fn daily(
 pub fn layouts(periods: [Period]) -> Text {
   periods.map(period => period.layout.map(held => held else "-").join("")).join(" ")
 }
+
+// A front-wheel-drive car with new tires. Any beyond the fourth are spares.
+pub fn car(tires: Int, swaps: Int, periods: Int) -> Request {
+  names = ["a", "b", "c", "d", "e", "f"]
+  positions = [
+    position("front left", 10, "a"),
+    position("front right", 10, "b"),
+    position("rear left", 5, "c"),
+    position("rear right", 5, "d"),
+  ]
+
+  daily(names[..tires].map(name => unit(name, 600)), positions, swaps, periods)
+}

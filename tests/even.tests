@@ -1,0 +1,70 @@
+import rotation { Period, plan }
+import ./helpers { car, daily, layouts, position, unit }
+
+fn spread(period: Period) -> Int {
+  wear = period.wear.sorted()
+  wear[wear.size - 1] - wear[0]
+}
+
+test "the fresher of two units goes to the harsher position" {
+  units = [unit("a", 100, wear: 30), unit("b", 100)]
+  positions = [position("duty", 20, "a"), position("assist", 5, "b")]
+  expect layouts(plan(daily(units, positions, 2, 4)).periods) == "ba ba ba ab"
+}
+
+test "an exchange takes two swaps" {
+  units = [unit("a", 100, wear: 30), unit("b", 100)]
+  positions = [position("duty", 20, "a"), position("assist", 5, "b")]
+  expect layouts(plan(daily(units, positions, 1, 2)).periods) == "ab ab"
+}
+
+test "freshness is the life that's left, and not the wear so far" {
+  units = [unit("a", 50), unit("b", 500, wear: 400)]
+  positions = [position("duty", 2, "a"), position("assist", 1, "b")]
+  expect layouts(plan(daily(units, positions, 2, 1)).periods) == "ba"
+}
+
+test "nothing moves when nothing would be gained" {
+  units = [unit("a", 100, wear: 30), unit("b", 100)]
+  request = daily(units, [position("p", 5, "a"), position("q", 5, "b")], 9, 3)
+  expect layouts(plan(request).periods) == "ab ab ab"
+}
+
+test "a car's tires share the wear, and last to within a period of their total life" {
+  tires = each(4, 5, 6)
+  periods = plan(car(tires, each(4, Int.max_value()), tires * 20 - 1)).periods
+  expect periods.all(period => spread(period) <= 10 and period.shortages.is_empty())
+}
+
+test "one swap at a time evens out the wear by way of the spare" {
+  periods = plan(car(5, 1, 95)).periods
+  expect periods.all(period => spread(period) <= 40 and period.shortages.is_empty())
+}
+
+test "one swap at a time frees a working unit for a position that the spare doesn't fit" {
+  units = [unit("a", 99), unit("b", 99, fits: :only(["q"]))]
+  request = daily(units, [position("p", 2), position("q", 1, "a")], 1, 2)
+  expect plan(request).periods[1].layout == ["a", "b"]
+}
+
+test "directional tires stay on their own side" {
+  var request = car(4, 4, 2)
+  for at, edit tire in request.units {
+    side = if at % 2 == 0 { "left" } else { "right" }
+    tire.fits = :only(["front {side}", "rear {side}"])
+  }
+
+  expect layouts(plan(request).periods) == "abcd cdab"
+}
+
+test "when units are short, the gentlest position is the one left empty" {
+  request = daily([unit("a", 99)], [position("standby", 0, "a"), position("duty", 4)], 1, 1)
+  expect layouts(plan(request).periods) == "-a"
+}
+
+test "the largest amounts don't overflow" {
+  most = 1_000_000_000_000_000
+  units = [unit("a", most, wear: 1), unit("b", most), unit("c", 0, wear: most)]
+  periods = plan(daily(units, [position("p", most - 1, "a"), position("q", 1, "b")], 2, 3)).periods
+  expect layouts(periods) == "ba -a -a"
+}
