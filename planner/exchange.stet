@@ -1,61 +1,52 @@
 // Spends the swaps that are left on sending units of higher priority to harsher positions.
 //
-// A layout's score is the sum of priority times rate over its positions. Finding the best score
-// within an allowance is hard, so this keeps making whichever move gains the most for each swap. No
-// move leaves fewer positions filled.
+// Finding the best score within an allowance is hard, so this keeps making whichever small move
+// gains the most for each swap, and looks for a longer cycle when there's none. No move leaves
+// fewer positions filled.
 
-import ./fill { best_spare }
+import ./cycle { find_cycle }
 import ./service { Placement, Service }
 
 // A change to one or two positions.
 data Move { first: Placement, second: Placement?, gain: i128, swaps: Int }
 
-pub fn exchange(edit service: Service, priorities: [Int]) {
-  while best_move(service, priorities) is some(move) {
-    if move.swaps > service.swaps_left {
-      // This is a relay that takes two services. The next one will find its second half.
-      service.place([move.first])
-      return
-    }
+pub fn exchange(edit service: Service) {
+  loop {
+    if best_move(service) is some(move) {
+      if move.swaps > service.swaps_left {
+        // This is a relay that takes two services. The next one will find its second half.
+        service.place([move.first])
+        return
+      }
 
-    if move.second is some(second) {
-      service.place([move.first, second])
+      if move.second is some(second) {
+        service.place([move.first, second])
+      } else {
+        service.place([move.first])
+      }
     } else {
-      service.place([move.first])
+      cycle = find_cycle(service) else return
+      if not service.can_afford(cycle) { return }
+      service.place(cycle)
     }
   }
 }
 
-// How much the score rises if `position` gets `unit`. An empty position scores nothing, so units
-// also move toward harsher positions that are empty.
-pub fn gain_of(service: Service, priorities: [Int], position: Int, unit: Int?) -> i128 {
-  rise = priority_of(priorities, unit) - priority_of(priorities, service.layout[position])
-  i128(rise) * service.site.rates[position]
-}
-
-fn priority_of(priorities: [Int], held: Int?) -> Int {
-  if held is some(unit) { priorities[unit] } else { 0 }
-}
-
-fn best_move(service: Service, priorities: [Int]) -> Move? {
+fn best_move(service: Service) -> Move? {
   spares = service.spares()
   rates = service.site.rates
   var best: Move? = none
   for position, held in service.layout {
-    for other in 0..position {
-      keep_better(edit best, trading(service, priorities, position, other))
-    }
+    for other in 0..position { keep_better(edit best, trading(service, position, other)) }
 
     if held is none { continue }
 
-    for spare in spares {
-      keep_better(edit best, replacing(service, priorities, position, spare))
-    }
+    for spare in spares { keep_better(edit best, replacing(service, position, spare)) }
 
-    spare = best_spare(service, spares, position, priorities) else continue
+    spare = service.best_spare(spares, position) else continue
     for other, rate in rates {
       if rate > rates[position] {
-        keep_better(edit best, relaying(service, priorities, spare, position, other))
+        keep_better(edit best, relaying(service, spare, position, other))
       }
     }
   }
@@ -64,8 +55,8 @@ fn best_move(service: Service, priorities: [Int]) -> Move? {
 }
 
 // Puts a spare in place of a position's unit, if that's allowed and worthwhile.
-fn replacing(service: Service, priorities: [Int], position: Int, spare: Int) -> Move? {
-  gain = gain_of(service, priorities, position, spare)
+fn replacing(service: Service, position: Int, spare: Int) -> Move? {
+  gain = service.gain(position, spare)
   if gain < 0 { return none }
   swaps = service.extra_swaps(position, spare)
   if not is_worthwhile(gain, swaps, service.swaps_left) { return none }
@@ -74,10 +65,10 @@ fn replacing(service: Service, priorities: [Int], position: Int, spare: Int) -> 
 }
 
 // Trades what two positions hold, if that's allowed and worthwhile. Either may be empty.
-fn trading(service: Service, priorities: [Int], a: Int, b: Int) -> Move? {
+fn trading(service: Service, a: Int, b: Int) -> Move? {
   for_a = service.layout[b]
   for_b = service.layout[a]
-  gain = gain_of(service, priorities, a, for_a) + gain_of(service, priorities, b, for_b)
+  gain = service.gain(a, for_a) + service.gain(b, for_b)
   if gain < 0 { return none }
   swaps = service.extra_swaps(a, for_a) + service.extra_swaps(b, for_b)
   if not is_worthwhile(gain, swaps, service.swaps_left) { return none }
@@ -95,9 +86,9 @@ fn trading(service: Service, priorities: [Int], a: Int, b: Int) -> Move? {
 //
 // With one swap for each service, a fresh unit has no other way out of a gentle position, since
 // replacing it with a more worn spare is a loss in itself. So then a relay may span two services.
-fn relaying(service: Service, priorities: [Int], spare: Int, gentle: Int, harsh: Int) -> Move? {
+fn relaying(service: Service, spare: Int, gentle: Int, harsh: Int) -> Move? {
   freed = try service.layout[gentle]
-  gain = gain_of(service, priorities, gentle, spare) + gain_of(service, priorities, harsh, freed)
+  gain = service.gain(gentle, spare) + service.gain(harsh, freed)
   if gain < 0 { return none }
   swaps = service.extra_swaps(gentle, spare) + service.extra_swaps(harsh, freed)
   may_span = service.site.allowance == 1 and service.swaps_left == 1

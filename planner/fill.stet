@@ -7,31 +7,20 @@
 import ./service { Placement, Service }
 
 // Where there's a choice, the harshest position is filled first, by the unit of highest priority.
-pub fn fill(edit service: Service, priorities: [Int]) {
+pub fn fill(edit service: Service) {
   // No way to fill a position is cheaper than one swap, so these need no search.
   for position in copy service.site.harshest_first {
     if service.swaps_left == 0 { return }
     if service.layout[position] is none
-        and best_spare(service, service.spares(), position, priorities) is some(unit) {
+        and service.best_spare(service.spares(), position) is some(unit) {
       service.place([Placement { position, unit }])
     }
   }
 
   for _ in 0..service.layout.count(held => held is none) {
-    chain = cheapest_chain(service, priorities) else return
+    chain = cheapest_chain(service) else return
     service.place(chain)
   }
-}
-
-// Returns the one of `spares` with the highest priority that can serve in a position.
-pub fn best_spare(service: Service, spares: [Int], position: Int, priorities: [Int]) -> Int? {
-  var best: Int? = none
-  for unit in spares {
-    if best is some(other) and priorities[other] >= priorities[unit] { continue }
-    if service.can_serve(unit, position) { best = unit }
-  }
-
-  best
 }
 
 // How a position can be made vacant: by moving its unit to the position `to`, which was made vacant
@@ -40,7 +29,7 @@ data Vacancy { swaps: Int, to: Int? }
 
 // Returns the cheapest affordable chain in which an empty position takes a working unit, that
 // unit's position takes another, and so on until one takes a spare.
-fn cheapest_chain(service: Service, priorities: [Int]) -> List<Placement>? {
+fn cheapest_chain(service: Service) -> List<Placement>? {
   spares = service.spares()
   if spares.is_empty() or service.swaps_left == 0 { return none }
 
@@ -48,7 +37,7 @@ fn cheapest_chain(service: Service, priorities: [Int]) -> List<Placement>? {
   var best: Placement? = none, best_swaps = 0
   for position in service.site.harshest_first {
     vacancy = vacancies[position] else continue
-    unit = best_spare(service, spares, position, priorities) else continue
+    unit = service.best_spare(spares, position) else continue
     swaps = vacancy.swaps + service.extra_swaps(position, unit)
     if swaps <= service.swaps_left and (best is none or swaps < best_swaps) {
       best = Placement { position, unit }

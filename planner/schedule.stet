@@ -22,8 +22,8 @@ pub fn choose_layouts(request: Request) -> List<List<Text?>> {
 
 // The units with the most life left have the highest priority, which evens out their lives.
 fn next_layout(site: Site, state: State) -> Layout {
-  var service = Service.new(site, state, site.allowance)
-  fill(edit service, state.lives)
-  exchange(edit service, state.lives)
+  var service = Service.new(site, state, state.lives, site.allowance)
+  fill(edit service)
+  exchange(edit service)
   service.layout
 }

@@ -10,13 +10,15 @@ pub data Placement { position: Int, unit: Int? }
 pub type Service {
   pub readonly site: read Site,
   state: read State,
+  // The higher a unit's priority, the more wear it should get.
+  priorities: [Int],
   pub readonly layout: Layout,
   is_spare: List<Bool>,
   pub readonly swaps_left: Int,
 }
 
 // Begins by taking out each unit that can't serve another period where it is.
-pub fn Service.new(site: Site, state: State, allowance: Int) -> Service {
+pub fn Service.new(site: Site, state: State, priorities: [Int], allowance: Int) -> Service {
   var layout = copy state.layout, is_spare = List.filled(state.lives.size, true)
   for position, held in state.layout {
     unit = held else continue
@@ -27,7 +29,7 @@ pub fn Service.new(site: Site, state: State, allowance: Int) -> Service {
     }
   }
 
-  Service { site, state, layout, is_spare, swaps_left: allowance }
+  Service { site, state, priorities, layout, is_spare, swaps_left: allowance }
 }
 
 pub fn Service.can_serve(self, unit: Int, position: Int) -> Bool {
@@ -44,13 +46,39 @@ pub fn Service.spares(self) -> List<Int> {
   spares
 }
 
+// Returns the one of `spares` with the highest priority that can serve in a position.
+pub fn Service.best_spare(self, spares: [Int], position: Int) -> Int? {
+  var best: Int? = none
+  for unit in spares {
+    if best is some(other) and @priorities[other] >= @priorities[unit] { continue }
+    if @can_serve(unit, position) { best = unit }
+  }
+
+  best
+}
+
 // How many more swaps the service takes if `position` gets `unit`: 1, 0 or -1.
 pub fn Service.extra_swaps(self, position: Int, unit: Int?) -> Int {
   @swaps_for(position, unit) - @swaps_for(position, @layout[position])
 }
 
+pub fn Service.can_afford(self, placements: [Placement]) -> Bool {
+  placements.sum(placement => @extra_swaps(placement.position, placement.unit)) <= @swaps_left
+}
+
 fn Service.swaps_for(self, position: Int, unit: Int?) -> Int {
   if unit is none or unit == @state.layout[position] { 0 } else { 1 }
+}
+
+// How much the score rises if `position` gets `unit`. The score is the sum of priority times rate.
+// An empty position adds nothing to it, so it also rises if a unit moves to a harsher one that's
+// empty.
+pub fn Service.gain(self, position: Int, unit: Int?) -> i128 {
+  i128(@priority(unit) - @priority(@layout[position])) * @site.rates[position]
+}
+
+fn Service.priority(self, held: Int?) -> Int {
+  if held is some(unit) { @priorities[unit] } else { 0 }
 }
 
 // Makes the placements all at once. A unit that's displaced and not placed again becomes a spare.

@@ -1,5 +1,6 @@
-import rotation { Period, plan }
+import rotation { Period, Request, plan }
 import ./helpers { car, daily, layouts, position, unit }
+import ./model
 
 fn spread(period: Period) -> Int {
   wear = period.wear.sorted()
@@ -67,4 +68,33 @@ test "the largest amounts don't overflow" {
   units = [unit("a", most, wear: 1), unit("b", most), unit("c", 0, wear: most)]
   periods = plan(daily(units, [position("p", most - 1, "a"), position("q", 1, "b")], 2, 3)).periods
   expect layouts(periods) == "ba -a -a"
+}
+
+test "three units move round when no two of them may trade places" {
+  units = [
+    unit("a", 10, fits: :only(["p", "r"])),
+    unit("b", 90, fits: :only(["q", "p"])),
+    unit("c", 50, fits: :only(["r", "q"])),
+  ]
+
+  positions = [position("p", 3, "a"), position("q", 2, "b"), position("r", 1, "c")]
+  expect layouts(plan(daily(units, positions, 3, 1)).periods) == "bca"
+  expect layouts(plan(daily(units, positions, 2, 1)).periods) == "abc"
+}
+
+// This is highest when the units with the most life have the highest rates.
+fn life_times_rate(request: Request, layout: [Text?]) -> Int {
+  request.units.sum(unit => {
+    at = layout.find_where(held => held == unit.name) else return 0
+    (unit.limit - unit.wear) * request.positions[at].rate
+  })
+}
+
+test "with a swap for each position, no layout sends fresher units to harsher positions" {
+  var request = model.random_request(u64(each(0..1000)))
+  request.swaps_per_service = request.positions.size
+  for (now, layout) in model.services(request) {
+    rivals = model.legal_layouts(now).filter(other => model.filled(other) >= model.filled(layout))
+    expect rivals.map(other => life_times_rate(now, other)).max() == life_times_rate(now, layout)
+  }
 }
