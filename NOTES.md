@@ -10,6 +10,9 @@ SPEC.md doesn't settle these. Each has the answer that the package gives today.
   leaving its position empty isn't a swap. Otherwise the allowance could force a unit past its limit.
 - **Which of two units with different limits is fresher?** The one with more life left (limit minus
   wear), and not the one that has used the smaller share of its limit.
+- **When is a replacement needed?** When a unit can't serve one more whole period in any wearing
+  position that it fits. A harsh position can go short before that, so a plan also gives the date of
+  its first shortage.
 - **Are replacements part of the plan?** No. It uses only the units that it was given, and says when
   each needs replacing. A caller who buys one plans again.
 
@@ -22,3 +25,12 @@ SPEC.md doesn't settle these. Each has the answer that the package gives today.
 5. A unit's projected wear is exactly its starting wear plus the rates of the positions it served.
 6. If I do the listed work at each service, I get the layout that the plan shows.
 7. I'm told to replace a unit on the first service date that it's worn out, and it isn't used after.
+
+## Other rules
+- When not every position can be filled, harsher ones are preferred, and a working unit may be moved
+  to one. A position is never left empty to save a unit for later.
+- A unit that starts past its limit, or in a position that it doesn't fit, is taken out at the first
+  service. Neither is an error.
+- A position's rate may be 0, as for a standby. A worn-out unit isn't kept there.
+- Monthly services count from the start date, so January 31 is followed by February 28 and March 31.
+  A rate is for one period, whatever the month's length.

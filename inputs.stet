@@ -1,6 +1,7 @@
 // What a caller tells the planner, and the ways in which that can be wrong.
 
 import time { Date }
+import ./rules
 
 // The planner multiplies lives by rates and adds up the products, and this keeps those sums exact.
 pub const max_wear = 1_000_000_000_000_000
@@ -68,6 +69,13 @@ pub fn Unit.fits_in(self, position: Position) -> Bool {
 // it. A position whose rate is 0 doesn't count, or a unit could sit there forever and never be
 // replaced.
 pub fn Unit.least_useful_life(self, positions: [Position]) -> Wear {
+  claim every position in positions {
+    if rules.wears(position, self) { 0 < result <= position.rate }
+  }
+
+  claim result == 0
+    or any position in positions { rules.wears(position, self) and position.rate == result }
+
   var least: Wear? = none
   for position in positions {
     if position.rate > 0 and @fits_in(position) { least = min(position.rate, least else max_wear) }

@@ -24,4 +24,17 @@ pub data Period {
   wear: List<Wear>,
 }
 
-pub data Plan { periods: List<Period> }
+// On `date`, `unit` is worn out: it can't serve another period in any position that wears it.
+pub data Replacement { unit: Text, date: Date }
+
+pub data Plan {
+  periods: List<Period>,
+  // The units that are worn out by the end of the last period, earliest first.
+  replacements: List<Replacement>,
+}
+
+// The first day on which a position is empty. It may come before any unit is worn out, if those
+// that are left only have life for gentler positions, or if there are too few swaps to put them in.
+pub fn Plan.first_shortage(self) -> Date? {
+  @periods.first_where(period => not period.shortages.is_empty())?.start
+}

@@ -7,6 +7,7 @@ import ./inputs
 import ./ledger
 import ./outputs
 import ./planner/schedule
+import ./replacements
 import ./rules
 
 pub type Request = inputs.Request
@@ -23,13 +24,17 @@ pub type Plan = outputs.Plan
 pub type Period = outputs.Period
 pub type Swap = outputs.Swap
 pub type Removal = outputs.Removal
+pub type Replacement = outputs.Replacement
 
-// Returns the work for each service, and the wear that follows. Running out of units isn't a
-// failure: the plan reports it as shortages.
+// Returns the work for each service, the wear that follows and when each unit wears out. Running
+// out of units isn't a failure: the plan reports it as shortages.
 pub fn plan(request: Request) -> Plan fails Problem {
   claim if succeeds { result.periods.size == request.periods }
   claim if succeeds { rules.are_sound(request, result.periods) }
   claim if succeeds { rules.projects_exactly(request, result.periods) }
+  claim if succeeds {
+    rules.lists_replacements(request, result.periods, result.replacements)
+  }
 
   inputs.check_names(request.units, request.positions)
   dates = inputs.service_dates(request.start, request.interval, request.periods)
@@ -37,5 +42,5 @@ pub fn plan(request: Request) -> Plan fails Problem {
     panic("the planner broke a rule: {breach.name}")
   }
 
-  Plan { periods }
+  Plan { replacements: replacements.due(request, periods), periods }
 }

@@ -1,8 +1,9 @@
 // The terms that the claims use. None of this is compiled, and it calls none of the code that it
 // judges.
 
+import time { Date }
 import ./inputs { Position, Request, Unit }
-import ./outputs { Period, Removal, Swap }
+import ./outputs { Period, Removal, Replacement, Swap }
 
 pub spec fn has_no_unit_twice(layout: [Text?]) -> Bool {
   every a in 0..layout.size {
@@ -111,4 +112,48 @@ pub spec fn projects_exactly(request: Request, periods: [Period]) -> Bool {
       period.wear[index] == wear_after(request, unit, periods[..at + 1])
     }
   }
+}
+
+// Whether a unit with this wear is past its limit, or would pass it in each wearing position that
+// it fits. One that fits no wearing position never wears out.
+pub spec fn is_worn_out(positions: [Position], unit: Unit, wear: Int) -> Bool {
+  wear > unit.limit
+    or ((any position in positions { wears(position, unit) }) and every position in positions {
+      if wears(position, unit) { wear + position.rate > unit.limit }
+    })
+}
+
+pub spec fn wears(position: Position, unit: Unit) -> Bool {
+  position.rate > 0 and is_allowed(unit, position)
+}
+
+// Whether `date` is the first on which the unit at `index` is worn out, among the plan's start and
+// the ends of its periods.
+pub spec fn wears_out_on(request: Request, periods: [Period], index: Int, date: Date) -> Bool {
+  unit = request.units.get(index) else return false
+  if is_worn_out(request.positions, unit, unit.wear) { return date == request.start }
+  first = periods.find_where(
+    period => is_worn_out(request.positions, unit, period.wear.get(index) else 0)
+  )
+  first is some(at) and date == periods[at].end
+}
+
+// Whether the replacements are the units that wear out, each with its date.
+pub spec fn lists_replacements(
+  request: Request,
+  periods: [Period],
+  replacements: [Replacement],
+) -> Bool {
+  (every index, unit in request.units {
+    every date: Date {
+      if wears_out_on(request, periods, index, date) {
+        replacements.has(Replacement { unit: unit.name, date })
+      }
+    }
+  })
+    and every replacement in replacements {
+      any index, unit in request.units {
+        unit.name == replacement.unit and wears_out_on(request, periods, index, replacement.date)
+      }
+    }
 }
