@@ -34,3 +34,5 @@ SPEC.md doesn't settle these. Each has the answer that the package gives today.
 - A position's rate may be 0, as for a standby. A worn-out unit isn't kept there.
 - Monthly services count from the start date, so January 31 is followed by February 28 and March 31.
   A rate is for one period, whatever the month's length.
+- Staggering makes the narrowest gap as wide as it can, up to the gap asked for, and then the next
+  narrowest. It ignores units that are worn out at the start.

@@ -25,6 +25,18 @@ pub data Position { name: Text, rate: Wear, holds: Text? = none }
 // The time from one service to the next, which is the length of a period.
 pub type Interval = days(Positive) | months(Positive)
 
+// Whether to keep the units' remaining lives level, or to have them wear out at different times.
+pub type Goal = even | staggered(Stagger)
+
+pub data Stagger {
+  // The number of periods wanted between one unit wearing out and the next.
+  gap: Positive,
+  // How many periods past the plan's end to look for units that would wear out too close together.
+  look_ahead: Count = 1000,
+  // The most alternatives to try. Each costs about as much as a plan that includes the look-ahead.
+  tries: Count = 200,
+}
+
 // Each period begins with a service, and the first is on `start`. A swap puts one unit into one
 // position, so fitting a spare takes one, and exchanging two working units takes two.
 pub data Request {
@@ -34,6 +46,7 @@ pub data Request {
   start: Date,
   interval: Interval,
   periods: Count,
+  goal: Goal = :even,
 }
 
 // Why a request was refused. Each text is the name at fault.

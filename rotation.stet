@@ -15,6 +15,8 @@ pub type Unit = inputs.Unit
 pub type Position = inputs.Position
 pub type Fit = inputs.Fit
 pub type Interval = inputs.Interval
+pub type Goal = inputs.Goal
+pub type Stagger = inputs.Stagger
 pub type Wear = inputs.Wear
 pub type Count = inputs.Count
 pub type Positive = inputs.Positive

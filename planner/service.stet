@@ -40,7 +40,7 @@ pub fn Service.can_serve(self, unit: Int, position: Int) -> Bool {
 pub fn Service.spares(self) -> List<Int> {
   var spares = List<Int>()
   for unit, is_spare in @is_spare {
-    if is_spare and @state.lives[unit] >= @site.least_life[unit] { spares.push(unit) }
+    if is_spare and not @site.is_worn_out(unit, @state.lives[unit]) { spares.push(unit) }
   }
 
   spares

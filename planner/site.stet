@@ -49,6 +49,8 @@ pub fn Site.can_serve(self, unit: Int, life: Int, position: Int) -> Bool {
   @fits[unit][position] and life >= max(@rates[position], @least_life[unit])
 }
 
+pub fn Site.is_worn_out(self, unit: Int, life: Int) -> Bool { life < @least_life[unit] }
+
 // Runs for one period in a new layout.
 pub fn State.advance(edit self, site: Site, take layout: Layout) {
   for position, held in layout {

@@ -1,0 +1,151 @@
+// Searches for biases that make the units wear out at different times.
+//
+// What a bias does to a unit's date depends on the rates, the rules, the allowance and all the
+// other units. So each set of biases is judged by running the plan ahead. The first trial has no
+// biases, so the result is never spaced worse than an even plan. Then come some plain staircases,
+// and then random variations on the best so far.
+
+import random { Rng }
+import ../inputs { Stagger, max_wear }
+import ./site { Site, State }
+import ./step { next_layout }
+
+// This is far more than any life, and keeps the sums of priorities times rates within an i128.
+const max_bias = 100 * max_wear
+
+// A unit is worn out once `period` periods have passed.
+data Retirement { unit: Int, period: Int }
+
+data Trial {
+  biases: List<Int>,
+  // Earliest first.
+  retirements: List<Retirement>,
+  // The gaps between neighboring retirements, smallest first. A gap counts as no more than the one
+  // that was asked for, as does that of a unit which outlasts the trial. So a greater list is
+  // better.
+  gaps: List<Int>,
+}
+
+pub fn choose_biases(site: Site, state: State, stagger: Stagger, periods: Int) -> List<Int> {
+  // The seed is fixed, so that the same request always gets the same plan.
+  var rng = random.new(1)
+  horizon = periods + min(stagger.look_ahead, Int.max_value() - periods)
+  var best = run_trial(site, state, List.filled(state.lives.size, 0), stagger.gap, horizon)
+  steps = staircase_steps(site, min(stagger.gap, best.retirements.last()?.period else 0))
+  for attempt in 0..stagger.tries {
+    if best.gaps.all(gap => gap == stagger.gap) { break }
+    proposal = if attempt < steps.size {
+      staircase(state.lives, steps[attempt])
+    } else {
+      vary(site, best, stagger.gap, edit rng)
+    }
+
+    trial = run_trial(site, state, normalized(proposal), stagger.gap, horizon)
+
+    // Taking a tie lets the search cross biases that make no difference by themselves.
+    if trial.gaps >= best.gaps { best = trial }
+  }
+
+  best.biases
+}
+
+fn run_trial(site: Site, start: State, take biases: List<Int>, gap: Int, horizon: Int) -> Trial {
+  retirements = find_retirements(site, start, biases, horizon)
+  var gaps = List.filled(biases.size, gap)
+  for at in 1..retirements.size {
+    gaps[at] = min(retirements[at].period - retirements[at - 1].period, gap)
+  }
+
+  Trial { biases, retirements, gaps: gaps.sorted() }
+}
+
+fn find_retirements(site: Site, start: State, biases: [Int], horizon: Int) -> List<Retirement> {
+  var state = copy start, retirements = List<Retirement>()
+
+  // A unit that's worn out already may have been so for years. Keeping the next one a gap away from
+  // today would only squeeze the rest together.
+  var is_retired = List.filled_by(biases.size, unit => site.is_worn_out(unit, start.lives[unit]))
+  for period in 0..=horizon {
+    for unit, life in state.lives {
+      if not is_retired[unit] and site.is_worn_out(unit, life) {
+        is_retired[unit] = true
+        retirements.push(Retirement { unit, period })
+      }
+    }
+
+    before = copy state
+    state.advance(site, next_layout(site, before, biases))
+    if state == before { break }
+  }
+
+  retirements
+}
+
+// Returns biases that would set the units' lives `step` apart, in the order that they're in now.
+//
+// These are tried first because they build on the differences that are already there. Otherwise a
+// caller who plans again at each service would get a new order each time, and so even wear.
+fn staircase(lives: [Int], step: i128) -> List<i128> {
+  var biases = List.filled(lives.size, i128(0))
+  for rank, unit in List.filled_by(lives.size, at => at).sorted_by(at => lives[at]) {
+    biases[unit] = -step * rank
+  }
+
+  biases
+}
+
+// Returns steps that each grow by about an eighth, up to twice what a gap should need.
+fn staircase_steps(site: Site, gap: Int) -> List<i128> {
+  mean_rate = bias_per_period(site)
+  var steps = List<i128>(), step = mean_rate
+  while step <= 2 * mean_rate * gap {
+    steps.push(step)
+    step += max(step / 8, max(mean_rate / 2, 1))
+  }
+
+  steps
+}
+
+// Returns a variation on a trial's biases. At least two of its units must have retired.
+fn vary(site: Site, trial: Trial, gap: Int, edit rng: Rng) -> List<i128> {
+  // A gap that's out of reach pins the first units in the harshest positions, where those of equal
+  // rate wear out together. So the aim only creeps up from one of the narrower gaps so far.
+  reached = trial.gaps[rng.below(trial.retirements.size / 2)]
+  aim = min(reached + 1 + rng.below(reached + 2), gap)
+
+  // Any of the units that tie may be the one to go first.
+  var order = copy trial.retirements
+  rng.shuffle(edit order)
+  order.sort_by(retirement => retirement.period)
+
+  mean_rate = bias_per_period(site)
+  var biases = trial.biases.map(bias => i128(bias))
+  if rng.below(3) == 0 {
+    // Move one unit, by up to twice the aim in either direction.
+    biases[order[rng.below(order.size)].unit] += mean_rate * aim * (rng.below(33) - 16) / 8
+  } else {
+    // Widen each narrow gap by hastening all the units before it, and perhaps narrow the wide ones.
+    may_narrow = rng.below(2) == 0
+    percent = 25 + rng.below(125)
+    var haste: i128 = 0
+    for at in reverse 1..order.size {
+      lack = aim - (order[at].period - order[at - 1].period)
+      if lack > 0 or may_narrow { haste += lack }
+      biases[order[at - 1].unit] += haste * mean_rate * percent / 100
+    }
+  }
+
+  biases
+}
+
+// About how much bias moves a unit's date by one period, which is the mean rate.
+fn bias_per_period(site: Site) -> i128 {
+  max(site.rates.sum(rate => i128(rate)) / max(site.rates.size, 1), 1)
+}
+
+// Makes the least bias 0. Only their differences matter, and with a negative priority a unit would
+// prefer a gentle position to a harsh one that's empty.
+fn normalized(biases: [i128]) -> List<Int> {
+  least = biases.min() else return []
+  biases.map(bias => Int(min(bias - least, max_bias)))
+}

@@ -1,0 +1,105 @@
+import rotation { Plan, Request, Stagger, plan }
+import ./helpers { car, daily, position, unit }
+import ./model
+
+fn staggered(request: Request, gap: Int) -> Plan {
+  plan(Request { ..request, goal: :staggered(Stagger { gap }) })
+}
+
+fn is_spaced(planned: Plan, units: Int, gap: Int) -> Bool {
+  planned.replacements.size == units and planned.smallest_gap() is some(least) and least >= gap
+}
+
+test "the smallest gap is counted in periods" {
+  units = [unit("a", 0), unit("b", 5), unit("c", 7)]
+  var request = daily(units, [position("p", 1, "b"), position("q", 1, "c")], 0, 7)
+  request.interval = :months(3)
+  expect plan(request).smallest_gap() == 2
+  expect plan(Request { ..request, periods: 6 }).smallest_gap() == 5
+  expect plan(Request { ..request, periods: 4 }).smallest_gap() is none
+}
+
+test "tires that would wear out together are spaced apart" {
+  tires = each(4, 5, 6)
+  request = car(tires, each(2, 4), 200)
+  gap = each(1, 4, 8)
+  expect plan(request).smallest_gap() == 0
+  expect is_spaced(staggered(request, gap), tires, gap)
+}
+
+// No unit can wear out before period 100, and the last four dates add up to all 500 periods of
+// life. So the only answer is 100, 110, 120, 130 and 140.
+test "equal positions are staggered by resting a spare, as widely as is possible" {
+  names = ["a", "b", "c", "d", "e"]
+  positions = names[..4].map(name => position(name, 1, name))
+  expect is_spaced(
+    staggered(daily(names.map(name => unit(name, 100)), positions, 1, 150), 10),
+    5,
+    10,
+  )
+}
+
+test "units that can never share a position are spaced apart too" {
+  var request = car(4, 4, 200)
+  for at, edit tire in request.units {
+    side = if at % 2 == 0 { "left" } else { "right" }
+    tire.fits = :only(["front {side}", "rear {side}"])
+  }
+
+  expect is_spaced(staggered(request, 4), 4, 4)
+}
+
+test "a gap that's out of reach still spreads the replacements" {
+  expect is_spaced(staggered(car(4, 4, 200), each(20, Int.max_value())), 4, 10)
+}
+
+test "a plan that ends before anything wears out already prepares the stagger" {
+  expect staggered(car(5, 4, 30), 8).periods == staggered(car(5, 4, 200), 8).periods[..30]
+}
+
+test "the stagger survives planning again at every service" {
+  var request = car(5, 4, 1), retired = List<Int>()
+  for day in 0..130 {
+    planned = staggered(request, 5)
+    for at, held in planned.periods[0].layout { request.positions[at].holds = held }
+    for at, wear in planned.periods[0].wear { request.units[at].wear = wear }
+    retired.grow_to(planned.replacements.size, day)
+  }
+
+  expect retired.size == 5 and every at in 1..5 { retired[at] - retired[at - 1] >= 5 }
+}
+
+test "with no tries, or nothing in sight, the plan is the even one" {
+  request = car(5, 4, 30)
+  stagger = each(Stagger { gap: 5, tries: 0 }, Stagger { gap: 5, look_ahead: 0 })
+  expect plan(Request { ..request, goal: :staggered(stagger) }) == plan(request)
+}
+
+test "the largest amounts don't overflow" {
+  most = 1_000_000_000_000_000
+  positions = [position("p", most / 10, "a"), position("q", most / 20, "b")]
+  request = daily([unit("a", most), unit("b", most), unit("c", most)], positions, 2, 40)
+  stagger = Stagger { gap: Int.max_value(), look_ahead: Int.max_value() }
+  expect is_spaced(plan(Request { ..request, goal: :staggered(stagger) }), 3, 3)
+}
+
+test "staggering never leaves a position empty that could be filled" {
+  var request = model.random_request(u64(each(0..300)))
+  request.goal = :staggered(Stagger { gap: 3, tries: 20 })
+  for (now, layout) in model.services(request) {
+    legal = model.legal_layouts(now)
+    expect legal.has(layout)
+    expect legal.map(other => model.filled(other)).max() == model.filled(layout)
+  }
+}
+
+test "staggering never brings replacements closer, within the gap, than an even plan does" {
+  request = Request { ..model.random_request(u64(each(0..300))), periods: 200 }
+  expect gap_ahead(request, staggered(request, 3)) >= min(gap_ahead(request, plan(request)), 3)
+}
+
+// Leaves out the units that were worn out at the start, since no plan can move their dates.
+fn gap_ahead(request: Request, take planned: Plan) -> Int {
+  planned.replacements.retain(replacement => replacement.date > request.start)
+  planned.smallest_gap() else Int.max_value()
+}
