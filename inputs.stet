@@ -99,25 +99,56 @@ pub fn Unit.least_useful_life(self, positions: [Position]) -> Wear {
 
 // Fails unless each name means one thing, and each unit starts in at most one position.
 pub fn check_names(units: [Unit], positions: [Position]) fails Problem {
-  var unit_names = Set<Text>(), position_names = Set<Text>(), held = Set<Text>()
-  for unit in units {
-    if unit_names.has(unit.name) { fail :duplicate_unit(unit.name) }
-    unit_names.add(unit.name)
+  claim succeeds == rules.is_well_named(units, positions)
+
+  check_units_distinct(units)
+  check_positions_distinct(positions)
+  check_holds_known(units, positions)
+  check_fits_known(units, positions)
+}
+
+fn check_units_distinct(units: [Unit]) fails Problem {
+  claim succeeds == rules.are_units_distinct(units)
+
+  var names = Set<Text>()
+  for at, unit in units {
+    invariant every name in names {
+      any earlier in 0..at { units[earlier].name == name }
+    }
+
+    if names.has(unit.name) { fail :duplicate_unit(unit.name) }
+    names.add(unit.name)
   }
+}
+
+fn check_positions_distinct(positions: [Position]) fails Problem {
+  claim succeeds == rules.are_positions_distinct(positions)
+
+  for at, position in positions {
+    for earlier in positions[..at] {
+      if earlier.name == position.name { fail :duplicate_position(position.name) }
+      if position.holds is some(name) and earlier.holds == name { fail :held_twice(name) }
+    }
+  }
+}
+
+fn check_holds_known(units: [Unit], positions: [Position]) fails Problem {
+  claim succeeds == rules.holds_are_known(units, positions)
 
   for position in positions {
-    if position_names.has(position.name) { fail :duplicate_position(position.name) }
-    position_names.add(position.name)
     name = position.holds else continue
-    if not unit_names.has(name) { fail :unknown_unit(name) }
-    if held.has(name) { fail :held_twice(name) }
-    held.add(name)
+    if not units.any(unit => unit.name == name) { fail :unknown_unit(name) }
   }
+}
 
+fn check_fits_known(units: [Unit], positions: [Position]) fails Problem {
+  claim succeeds == rules.fits_are_known(units, positions)
+
+  known = Set.of(positions.map(position => position.name))
   for unit in units {
     :only(names) = unit.fits else continue
     for name in names {
-      if not position_names.has(name) { fail :unknown_position(name) }
+      if not known.has(name) { fail :unknown_position(name) }
     }
   }
 }

@@ -31,6 +31,12 @@ pub type Replacement = outputs.Replacement
 // Returns the work for each service, the wear that follows and when each unit wears out. Running
 // out of units isn't a failure: the plan reports it as shortages.
 pub fn plan(request: Request) -> Plan fails Problem {
+  claim if rules.is_well_named(request.units, request.positions) {
+    succeeds or fails :ends_too_late
+  } else {
+    fails
+  }
+
   claim if succeeds { result.periods.size == request.periods }
   claim if succeeds { rules.are_sound(request, result.periods) }
   claim if succeeds { rules.projects_exactly(request, result.periods) }

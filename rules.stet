@@ -5,6 +5,47 @@ import time { Date }
 import ./inputs { Position, Request, Unit }
 import ./outputs { Period, Removal, Replacement, Swap }
 
+// Whether each name means one thing, and no unit starts in two positions.
+pub spec fn is_well_named(units: [Unit], positions: [Position]) -> Bool {
+  are_units_distinct(units)
+    and are_positions_distinct(positions)
+    and holds_are_known(units, positions)
+    and fits_are_known(units, positions)
+}
+
+pub spec fn are_units_distinct(units: [Unit]) -> Bool {
+  every a in 0..units.size {
+    every b in 0..a { units[a].name != units[b].name }
+  }
+}
+
+pub spec fn are_positions_distinct(positions: [Position]) -> Bool {
+  every a in 0..positions.size {
+    every b in 0..a {
+      positions[a].name != positions[b].name
+        and (positions[a].holds is none or positions[a].holds != positions[b].holds)
+    }
+  }
+}
+
+pub spec fn holds_are_known(units: [Unit], positions: [Position]) -> Bool {
+  every position in positions {
+    if position.holds is some(name) {
+      any unit in units { unit.name == name }
+    }
+  }
+}
+
+pub spec fn fits_are_known(units: [Unit], positions: [Position]) -> Bool {
+  every unit in units {
+    if unit.fits is :only(names) {
+      every name in names {
+        any position in positions { position.name == name }
+      }
+    }
+  }
+}
+
 pub spec fn has_no_unit_twice(layout: [Text?]) -> Bool {
   every a in 0..layout.size {
     every b in 0..a { layout[a] is none or layout[a] != layout[b] }
