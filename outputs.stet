@@ -7,7 +7,8 @@ import ./inputs { Wear }
 // becomes a spare unless another swap puts it somewhere else.
 pub data Swap { position: Text, unit: Text, replaces: Text? }
 
-// Take `unit` out of `position`, and put nothing in its place. This doesn't count as a swap.
+// Take `unit` out of `position`, and put nothing in its place. This doesn't count as a swap, though
+// a swap may put the same unit somewhere else.
 pub data Removal { position: Text, unit: Text }
 
 // A service on the day `start`, and the running that follows it, up to the day before `end`.
