@@ -34,7 +34,8 @@ pub data Stagger {
   // How many periods past the plan's end to look for units that would wear out too close together.
   look_ahead: Count = 1000,
   // The most alternatives to try. Each costs about as much as a plan that includes the look-ahead.
-  tries: Count = 200,
+  // Left out, it's from 200 for a large site up to 2,000 for a small one.
+  tries: Count? = none,
 }
 
 // Each period begins with a service, and the first is on `start`. A swap puts one unit into one

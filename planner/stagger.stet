@@ -32,7 +32,7 @@ pub fn choose_biases(site: Site, state: State, stagger: Stagger, periods: Int) -
   horizon = periods + min(stagger.look_ahead, Int.max_value() - periods)
   var best = run_trial(site, state, List.filled(state.lives.size, 0), stagger.gap, horizon)
   steps = staircase_steps(site, min(stagger.gap, best.retirements.last()?.period else 0))
-  for attempt in 0..stagger.tries {
+  for attempt in 0..(stagger.tries else default_tries(site)) {
     if best.gaps.all(gap => gap == stagger.gap) { break }
     proposal = if attempt < steps.size {
       staircase(state.lives, steps[attempt])
@@ -47,6 +47,12 @@ pub fn choose_biases(site: Site, state: State, stagger: Stagger, periods: Int) -
   }
 
   best.biases
+}
+
+// A small site's trials are cheap, and it needs more of them, since it may have few good answers.
+fn default_tries(site: Site) -> Int {
+  pairs = site.fits.size * site.rates.size
+  (100_000 / max(pairs, 1)).clamp(200, 2000)
 }
 
 fn run_trial(site: Site, start: State, take biases: List<Int>, gap: Int, horizon: Int) -> Trial {
