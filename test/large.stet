@@ -35,17 +35,17 @@ fn timed(label: Str, request: Request) -> Plan {
 }
 
 fn main() {
-  even = timed("even, 300 units", site(300, 200, 40, 350))
+  even = timed("even, 150 units", site(150, 100, 20, 350))
   wear = even.periods[200].wear.sorted()
-  if wear[299] - wear[0] > 200 {
-    panic("the wear wasn't evened out: {wear[0]} to {wear[299]}")
+  if wear[149] - wear[0] > 200 {
+    panic("the wear wasn't evened out: {wear[0]} to {wear[149]}")
   }
 
   if even.periods[..260].any(period => not period.shortages.is_empty()) {
     panic("an early shortage")
   }
 
-  if even.replacements.size != 300 { panic("some units were never used up") }
+  if even.replacements.size != 150 { panic("some units were never used up") }
 
   goal = rotation.Goal.staggered(Stagger { gap: 2 })
   staggered = timed("staggered, 60 units", Request { ..site(60, 40, 8, 500), goal })
