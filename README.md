@@ -30,7 +30,7 @@ fn main() {
 
   plan = rotation.plan(car)
   for period in plan.periods {
-    for removal in period.removals { Console.print("{period.start}: take out {removal.unit}") }
+    for removal in period.removals { Console.print("{period.start}: empty {removal.position}") }
     for swap in period.swaps { Console.print("{period.start}: {swap.unit} to {swap.position}") }
   }
 
@@ -76,7 +76,7 @@ end, which means that a short plan already works toward it.
 
 A car's plan takes under a second. For even wear over 350 periods, 300 units take about 8 seconds
 and 600 take a minute. Staggering runs the plan ahead up to 200 times on a large site, which for 60
-units takes up to 15 seconds. `Stagger`'s `tries` and `look_ahead` set how much work it does.
+units takes about 10 seconds. `Stagger`'s `tries` and `look_ahead` set how much work it does.
 
 ## What's proved
 
@@ -102,4 +102,5 @@ search would panic, and couldn't give you a plan that breaks these:
   even wear with a swap for each position, no layout gives fresher units harsher positions. These
   are compared with every layout of small random sites.
 - How even the wear is with fewer swaps, and how well replacements are spaced.
-- The calendar dates, the order of the replacements, `first_shortage` and `smallest_gap`.
+- The calendar dates, that replacements are in order and listed once, `first_shortage` and
+  `smallest_gap`.
