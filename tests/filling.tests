@@ -1,6 +1,8 @@
-import rotation { Removal, Swap, plan }
+import rotation { Goal, Removal, Stagger, Swap, plan }
+import ./flow
 import ./helpers { daily, layouts, position, unit }
 import ./model
+import ./sites { random_site }
 
 test "a unit runs exactly to its limit, and then a spare takes over" {
   periods = plan(daily([unit("a", 10), unit("b", 5)], [position("p", 5, "a")], 1, 4)).periods
@@ -54,5 +56,14 @@ test "each service fills as many positions as any legal layout does" {
     legal = model.legal_layouts(now)
     expect legal.has(layout)
     expect legal.map(other => model.filled(other)).max() == model.filled(layout)
+  }
+}
+
+test "on larger sites of many shapes, each service fills all it can with units that have life" {
+  var request = random_site(u64(each(0..300)), 24)
+  request.goal = each(Goal.even, :staggered(Stagger { gap: 2, look_ahead: 10, tries: 8 }))
+  for (now, layout) in model.services(request) {
+    expect not flow.can_fill(now, model.filled(layout) + 1)
+    expect not now.units.any(used => layout.has(used.name) and model.is_worn_out(now, used))
   }
 }

@@ -45,13 +45,13 @@ pub fn services(request: Request) -> List<(Request, List<Text?>)> {
   all
 }
 
-fn has_life_for(unit: Unit, position: Position) -> Bool {
+pub fn has_life_for(unit: Unit, position: Position) -> Bool {
   if unit.fits is :only(names) and not names.has(position.name) { return false }
   unit.wear + position.rate <= unit.limit
 }
 
 pub fn is_worn_out(request: Request, unit: Unit) -> Bool {
-  new = Unit { ..unit, wear: 0, limit: 1_000_000 }
+  new = Unit { ..unit, wear: 0, limit: 1_000_000_000_000_000 }
   wearing = request.positions.filter(position => position.rate > 0 and has_life_for(new, position))
   unit.wear > unit.limit
     or (not wearing.is_empty() and not wearing.any(position => has_life_for(unit, position)))
