@@ -37,6 +37,9 @@ fn extend_paths(edit paths: [Path], service: Service, best_spares: [Int?]) -> In
       gain = paths[taker].gain + service.gain(taker, unit)
       if gain <= paths[giver].gain { continue }
       if unit is some(moved) and not service.can_serve(moved, taker) { continue }
+
+      // A position is only emptied in favor of one that's at least as harsh.
+      if unit is none and service.site.rates[taker] > service.site.rates[giver] { continue }
       paths[giver] = Path { gain, taker }
       changed = giver
     }

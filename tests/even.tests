@@ -94,7 +94,8 @@ test "with a swap for each position, no layout sends fresher units to harsher po
   var request = model.random_request(u64(each(0..1000)))
   request.swaps_per_service = request.positions.size
   for (now, layout) in model.services(request) {
-    rivals = model.legal_layouts(now).filter(other => model.filled(other) >= model.filled(layout))
+    rates = model.filled_rates(now, layout)
+    rivals = model.legal_layouts(now).filter(other => model.filled_rates(now, other) >= rates)
     expect rivals.map(other => life_times_rate(now, other)).max() == life_times_rate(now, layout)
   }
 }

@@ -87,4 +87,14 @@ pub fn swap_count(request: Request, layout: [Text?]) -> Int {
   count
 }
 
+// The rates of the filled positions, harshest first.
+pub fn filled_rates(request: Request, layout: [Text?]) -> List<Int> {
+  var rates = List<Int>()
+  for at, held in layout {
+    if held is not none { rates.push(request.positions[at].rate) }
+  }
+
+  rates.sorted().reversed()
+}
+
 pub fn filled(layout: [Text?]) -> Int { layout.count(held => held is not none) }
