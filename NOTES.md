@@ -13,6 +13,9 @@ SPEC.md doesn't settle these. Each has the answer that the package gives today.
 - **When is a replacement needed?** When a unit can't serve one more whole period in any wearing
   position that it fits. A harsh position can go short before that, so a plan also gives the date of
   its first shortage.
+- **Which positions go short?** The gentlest that can. A service fills as many positions as it can,
+  then as many as it can of the harshest rate, then of the next, and only then evens or staggers the
+  wear. So one harshest position comes before two others whose rates would add up to more.
 - **Are replacements part of the plan?** No. It uses only the units that it was given, and says when
   each needs replacing. A caller who buys one plans again.
 

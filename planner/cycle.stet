@@ -2,8 +2,8 @@
 // pair of units to trade places but let them all move round.
 //
 // The nodes are the positions, and one more for the store of spares. Going from one node to another
-// means that the first takes what the second has. A layout has the best score for its number of
-// units exactly when no cycle gains, and Bellman-Ford finds one that does.
+// means that the first takes what the second has. A layout has the best score for the rates that
+// it serves exactly when no cycle gains, and Bellman-Ford finds one that does.
 
 import ./service { Placement, Service }
 
@@ -12,7 +12,7 @@ data Path { gain: i128, taker: Int? }
 
 // Returns the placements of a cycle that raises the score, however many swaps it takes.
 pub fn find_cycle(service: Service) -> List<Placement>? {
-  store = service.layout.size
+  store = service.store()
   spares = service.spares()
   best_spares = List.filled_by(store, position => service.best_spare(spares, position))
   var paths = List.filled(store + 1, Path { gain: 0, taker: none })
@@ -28,7 +28,7 @@ pub fn find_cycle(service: Service) -> List<Placement>? {
 // Makes one pass, and returns the last node that got a better path, if any did. Gains come from
 // harsher positions taking from gentler ones, so in this order a few passes usually settle it.
 fn extend_paths(edit paths: [Path], service: Service, best_spares: [Int?]) -> Int? {
-  store = service.layout.size
+  store = service.store()
   var changed: Int? = none
   for taker in service.site.harshest_first {
     for giver in 0..=store {
@@ -36,10 +36,7 @@ fn extend_paths(edit paths: [Path], service: Service, best_spares: [Int?]) -> In
       if giver == store and unit is none { continue }
       gain = paths[taker].gain + service.gain(taker, unit)
       if gain <= paths[giver].gain { continue }
-      if unit is some(moved) and not service.can_serve(moved, taker) { continue }
-
-      // A position is only emptied in favor of one that's at least as harsh.
-      if unit is none and service.site.rates[taker] > service.site.rates[giver] { continue }
+      if giver != store and not service.can_take(taker, giver) { continue }
       paths[giver] = Path { gain, taker }
       changed = giver
     }

@@ -1,14 +1,25 @@
-// Fills as many empty positions as the allowance permits.
+// Fills as many positions as the allowance permits, and the harshest ones that it can.
 //
 // This is minimum-cost matching by successive shortest paths, where the cost is the number of
 // swaps. Always taking the cheapest way to fill one more position gives the fewest swaps for each
-// number of filled positions, and so the most filled positions for any allowance.
+// number of filled positions, and so the most filled positions for any allowance. The same goes for
+// filling one more position of some rate in place of a gentler one.
 
 import ./service { Placement, Service }
+import ./vacancies { Vacancies }
 
-// Where there's a choice, the harshest position is filled first, by the unit of highest priority.
 pub fn fill(edit service: Service) {
-  // No way to fill a position is cheaper than one swap, so these need no search.
+  fit_spares(edit service)
+  for _ in 0..service.layout.count(held => held is none) {
+    service.place(cheapest_addition(service) else break)
+  }
+
+  // The rates are settled from the harshest down, so each position is promoted at most once.
+  for _ in 0..service.layout.size { service.place(cheapest_promotion(service) else break) }
+}
+
+// No way to fill a position is cheaper than one swap, so these need no search.
+fn fit_spares(edit service: Service) {
   for position in copy service.site.harshest_first {
     if service.swaps_left == 0 { return }
     if service.layout[position] is none
@@ -16,68 +27,52 @@ pub fn fill(edit service: Service) {
       service.place([Placement { position, unit }])
     }
   }
-
-  for _ in 0..service.layout.count(held => held is none) {
-    chain = cheapest_chain(service) else return
-    service.place(chain)
-  }
 }
 
-// How a position can be made vacant: by moving its unit to the position `to`, which was made vacant
-// in its turn. One that's empty already has no `to`.
-data Vacancy { swaps: Int, to: Int? }
+// Returns the cheapest chain that fills one more position, if it's affordable.
+fn cheapest_addition(service: Service) -> List<Placement>? {
+  if service.swaps_left == 0 or service.spares().is_empty() { return none }
 
-// Returns the cheapest affordable chain in which an empty position takes a working unit, that
-// unit's position takes another, and so on until one takes a spare.
-fn cheapest_chain(service: Service) -> List<Placement>? {
-  spares = service.spares()
-  if spares.is_empty() or service.swaps_left == 0 { return none }
+  var vacancies = Vacancies.new(service)
+  vacancies.search_from(service, service.site.harshest_first)
+  swaps = try vacancies.swaps_to(service.store())
+  if swaps > service.swaps_left { return none }
+  vacancies.chain_to(service, service.store())
+}
 
-  vacancies = cheapest_vacancies(service)
-  var best: Placement? = none, best_swaps = 0
-  for position in service.site.harshest_first {
-    vacancy = vacancies[position] else continue
-    unit = service.best_spare(spares, position) else continue
-    swaps = vacancy.swaps + service.extra_swaps(position, unit)
-    if swaps <= service.swaps_left and (best is none or swaps < best_swaps) {
-      best = Placement { position, unit }
-      best_swaps = swaps
+// Returns the cheapest chain that fills a position and empties a gentler one, for the harshest rate
+// that can afford it. One may be free, by taking back a swap that this service made elsewhere.
+fn cheapest_promotion(service: Service) -> List<Placement>? {
+  if not service.layout.has(none) { return none }
+
+  // One search serves all the rates. What it found from harsher ones can't mislead it, since none
+  // of those had an affordable chain to a gentler position.
+  var vacancies = Vacancies.new(service), searched = 0
+  harshest_first = service.site.harshest_first
+  for equally_harsh in harshest_first.chunks_by(position => service.site.rates[position]) {
+    searched += equally_harsh.size
+    if equally_harsh.all(position => service.layout[position] is not none) { continue }
+    gentler = harshest_first[searched..].filter(position => service.layout[position] is not none)
+    if gentler.is_empty() { return none }
+
+    vacancies.search_from(service, equally_harsh)
+    if cheapest_to_empty(service, vacancies, gentler) is some(end) {
+      return vacancies.chain_to(service, end)
     }
   }
 
-  var chain: List<Placement> = [try best]
-  for link in 0..vacancies.size {
-    from = chain[link].position
-    to = vacancies[from]?.to else break
-    chain.push(Placement { position: to, unit: service.layout[from] })
-  }
-
-  chain
+  none
 }
 
-// Finds the fewest swaps that move a vacancy to each position. It uses Bellman-Ford, since sending
-// a unit back where it began saves a swap.
-fn cheapest_vacancies(service: Service) -> List<Vacancy?> {
-  var vacancies: List<Vacancy?> = service.layout.map(held => {
-    if held is none { some(Vacancy { swaps: 0, to: none }) } else { none }
+// A tie goes to the gentlest position, and then to the unit of highest priority.
+fn cheapest_to_empty(service: Service, vacancies: Vacancies, positions: [Int]) -> Int? {
+  affordable = positions.filter_map(position => {
+    swaps = (try vacancies.swaps_to(position)) + service.extra_swaps(position, none)
+    if swaps > service.swaps_left { return none }
+    priority = service.priority(service.layout[position])
+    some((swaps, service.site.rates[position], -priority, position))
   })
 
-  for _ in 0..vacancies.size {
-    var has_changed = false
-    for to in service.site.harshest_first {
-      so_far = vacancies[to]?.swaps else continue
-      for from, held in service.layout {
-        unit = held else continue
-        if not service.can_serve(unit, to) { continue }
-        swaps = so_far + service.extra_swaps(to, unit)
-        if vacancies[from] is some(known) and known.swaps <= swaps { continue }
-        vacancies[from] = Vacancy { swaps, to }
-        has_changed = true
-      }
-    }
-
-    if not has_changed { break }
-  }
-
-  vacancies
+  (_, _, _, position) = try affordable.min()
+  position
 }

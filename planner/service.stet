@@ -36,6 +36,16 @@ pub fn Service.can_serve(self, unit: Int, position: Int) -> Bool {
   @site.can_serve(unit, @state.lives[unit], position)
 }
 
+// Whether one position may be given what another holds. It's only left empty in favor of one that's
+// just as harsh, so that passing units along doesn't change which rates are served.
+pub fn Service.can_take(self, taker: Int, giver: Int) -> Bool {
+  unit = @layout[giver] else return @site.rates[taker] == @site.rates[giver]
+  @can_serve(unit, taker)
+}
+
+// A search numbers the store of spares as if it came after the last position.
+pub fn Service.store(self) -> Size { @layout.size }
+
 // The units that are in no position, and aren't worn out.
 pub fn Service.spares(self) -> List<Int> {
   var spares = List<Int>()
@@ -77,7 +87,7 @@ pub fn Service.gain(self, position: Int, unit: Int?) -> i128 {
   i128(@priority(unit) - @priority(@layout[position])) * @site.rates[position]
 }
 
-fn Service.priority(self, held: Int?) -> Int {
+pub fn Service.priority(self, held: Int?) -> Int {
   if held is some(unit) { @priorities[unit] } else { 0 }
 }
 

@@ -1,7 +1,10 @@
 // Which positions are filled, when not all of them can be.
 
-import rotation { plan }
+import rotation { Goal, Stagger, plan }
+import ./flow
 import ./helpers { daily, layouts, position, unit }
+import ./model
+import ./sites { random_site }
 
 test "a harsher position isn't emptied to even out the wear" {
   units = [unit("a", 34), unit("b", 16, fits: :only(["q", "r"]))]
@@ -18,4 +21,56 @@ test "a position may be emptied for one that's just as harsh, to even out the we
   units = [unit("a", 34), unit("b", 16, fits: :only(["q", "r"]))]
   positions = [position("p", 7, "a"), position("q", 7), position("r", 9, "b")]
   expect layouts(plan(daily(units, positions, 3, 1)).periods) == "-ba"
+}
+
+test "a swap that's left after filling moves a working unit to a harsher position" {
+  units = [unit("a", 99, fits: :only(["p", "q"])), unit("b", 999, fits: :only(["q", "r"]))]
+  positions = [position("p", 9), position("q", 5, "a"), position("r", 8)]
+  expect layouts(plan(daily(units, positions, 1, 1)).periods) == "-ab"
+  expect layouts(plan(daily(units, positions, 2, 1)).periods) == "a-b"
+}
+
+test "the swaps that would fill one position are taken back to fill a harsher one" {
+  units = [
+    unit("a", 99, fits: :only(["q", "r"])),
+    unit("b", 99, fits: :only(["p", "s"])),
+    unit("c", 99, fits: :only(["r", "s"])),
+  ]
+
+  positions = [position("p", 9), position("q", 8), position("r", 2, "a"), position("s", 1, "b")]
+  expect layouts(plan(daily(units, positions, 2, 1)).periods) == "b-ac"
+}
+
+test "filling more positions comes before filling a harsher one" {
+  units = [unit("a", 99), unit("b", 99, fits: :only(["r"]))]
+  positions = [position("p", 50), position("q", 2, "a"), position("r", 1)]
+  expect layouts(plan(daily(units, positions, 1, 2)).periods) == "-ab a-b"
+}
+
+test "the harshest position comes first, even if two others would add up to more" {
+  units = [
+    unit("a", 99, fits: :only(["p", "q"])),
+    unit("b", 99, fits: :only(["q", "r", "t"])),
+    unit("c", 99, fits: :only(["s", "u"])),
+  ]
+
+  positions = [
+    position("p", 10),
+    position("q", 10, "a"),
+    position("r", 9),
+    position("s", 9),
+    position("t", 1, "b"),
+    position("u", 1, "c"),
+  ]
+
+  expect layouts(plan(daily(units, positions, 2, 1)).periods) == "ab---c"
+}
+
+test "no legal layout that's as full serves harsher positions" {
+  seed = u64(each(0..300))
+  var request = each(model.random_request(seed), random_site(seed, 8), random_site(seed, 24))
+  request.goal = each(Goal.even, :staggered(Stagger { gap: 2, look_ahead: 10, tries: 8 }))
+  for (now, layout) in model.services(request) {
+    expect model.filled_rates(now, layout) == flow.harshest_rates(now, model.filled(layout))
+  }
 }
