@@ -153,22 +153,3 @@ fn check_fits_known(units: [Unit], positions: [Position]) fails Problem {
     }
   }
 }
-
-// Returns the first day of each period, and then the day after the last period.
-pub fn service_dates(start: Date, interval: Interval, periods: Count) -> List<Date> fails Problem {
-  var dates = List<Date>()
-  for period in 0..=periods {
-    dates.push(service_date(start, interval, period) else fail :ends_too_late)
-  }
-
-  dates
-}
-
-// Counts from the start and not from the last service, so that a plan which starts on the 31st
-// returns to the 31st after February.
-fn service_date(start: Date, interval: Interval, period: Count) -> Date? {
-  match interval {
-    :days(count) => start.plus_days(try count.checked_mul(period))
-    :months(count) => start.plus_months(try count.checked_mul(period))
-  }
-}

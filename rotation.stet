@@ -3,6 +3,7 @@
 
 pub module
 
+import ./calendar
 import ./inputs
 import ./ledger
 import ./outputs
@@ -32,12 +33,17 @@ pub type Replacement = outputs.Replacement
 // out of units isn't a failure: the plan reports it as shortages.
 pub fn plan(request: Request) -> Plan fails Problem {
   claim if rules.is_well_named(request.units, request.positions) {
-    succeeds or fails :ends_too_late
+    if rules.ends_in_time(request.start, request.interval, request.periods) {
+      succeeds
+    } else {
+      fails :ends_too_late
+    }
   } else {
     fails
   }
 
   claim if succeeds { result.periods.size == request.periods }
+  claim if succeeds { rules.follows_calendar(request, result.periods) }
   claim if succeeds { rules.are_sound(request, result.periods) }
   claim if succeeds { rules.projects_exactly(request, result.periods) }
   claim if succeeds {
@@ -45,7 +51,7 @@ pub fn plan(request: Request) -> Plan fails Problem {
   }
 
   inputs.check_names(request.units, request.positions)
-  dates = inputs.service_dates(request.start, request.interval, request.periods)
+  dates = calendar.service_dates(request.start, request.interval, request.periods)
   periods = ledger.record(request, dates, schedule.choose_layouts(request)) catch breach {
     panic("the planner broke a rule: {breach.name}")
   }

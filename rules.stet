@@ -2,7 +2,7 @@
 // judges.
 
 import time { Date }
-import ./inputs { Position, Request, Unit }
+import ./inputs { Interval, Position, Request, Unit }
 import ./outputs { Period, Removal, Replacement, Swap }
 
 // Whether each name means one thing, and no unit starts in two positions.
@@ -43,6 +43,35 @@ pub spec fn fits_are_known(units: [Unit], positions: [Position]) -> Bool {
         any position in positions { position.name == name }
       }
     }
+  }
+}
+
+// Whether `date` is this many intervals after `start`. A month that's too short for the start's day
+// has its service on its last day.
+pub spec fn is_service_date(start: Date, interval: Interval, elapsed: Int, date: Date) -> Bool {
+  match interval {
+    :days(count) => time.epoch_day(date) == time.epoch_day(start) + count * elapsed
+    :months(count) => month_number(date) == month_number(start) + count * elapsed
+      and date.day == min(start.day, time.month_length(date.year, date.month))
+  }
+}
+
+spec fn month_number(date: Date) -> Int { date.year * 12 + date.month }
+
+// Whether this many intervals after `start` is no later than the year 9999.
+pub spec fn ends_in_time(start: Date, interval: Interval, periods: Int) -> Bool {
+  last = Date { year: 9999, month: 12, day: 31 }
+  match interval {
+    :days(count) => time.epoch_day(start) + count * periods <= time.epoch_day(last)
+    :months(count) => month_number(start) + count * periods <= month_number(last)
+  }
+}
+
+// Whether each period runs from its own service date to the next.
+pub spec fn follows_calendar(request: Request, periods: [Period]) -> Bool {
+  every at, period in periods {
+    is_service_date(request.start, request.interval, at, period.start)
+      and is_service_date(request.start, request.interval, at + 1, period.end)
   }
 }
 

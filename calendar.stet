@@ -1,0 +1,37 @@
+// Works out the dates of a plan's services.
+
+import time { Date }
+import ./inputs { Count, Interval, Problem }
+import ./rules
+
+// Returns the first day of each period, and then the day after the last period.
+pub fn service_dates(start: Date, interval: Interval, periods: Count) -> List<Date> fails Problem {
+  claim if rules.ends_in_time(start, interval, periods) { succeeds } else { fails :ends_too_late }
+  claim if succeeds {
+    result.size == periods + 1
+      and every at, date in result { rules.is_service_date(start, interval, at, date) }
+  }
+
+  var dates = List<Date>()
+  for period in 0..=periods {
+    dates.push(service_date(start, interval, period) else fail :ends_too_late)
+  }
+
+  dates
+}
+
+// Counts from the start and not from the last service, so that a plan which starts on the 31st
+// returns to the 31st after February.
+fn service_date(start: Date, interval: Interval, period: Count) -> Date? {
+  claim (result is not none) == rules.ends_in_time(start, interval, period)
+  claim if result is some(date) { rules.is_service_date(start, interval, period, date) }
+
+  proof time.epoch_day_round_trip(start)
+  match interval {
+    :days(count) => {
+      proof time.date_round_trip_from_day(time.epoch_day(start) + count * period)
+      start.plus_days(try count.checked_mul(period))
+    }
+    :months(count) => start.plus_months(try count.checked_mul(period))
+  }
+}

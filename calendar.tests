@@ -1,0 +1,19 @@
+fn dates(start: Str, interval: Interval, periods: Count) -> Text {
+  first = Date.parse(start) else panic("that's a date")
+  service_dates(first, interval, periods).map(date => "{date}").join(" ")
+}
+
+expect dates("2027-12-20", :days(10), 2) == "2027-12-20 2027-12-30 2028-01-09"
+expect dates("2028-01-31", :months(1), 2) == "2028-01-31 2028-02-29 2028-03-31"
+expect dates("2027-01-07", :days(Int.max_value()), 0) == "2027-01-07"
+expect dates("9999-12-30", :days(1), 1) == "9999-12-30 9999-12-31"
+
+test "a plan can't run off the calendar" {
+  expect dates("9999-12-30", :days(1), 2) fails :ends_too_late
+  expect dates("2027-01-07", :months(12), Int.max_value()) fails :ends_too_late
+  expect dates(
+    "2027-01-07",
+    each(:days(Int.max_value()), :months(Int.max_value())),
+    2,
+  ) fails :ends_too_late
+}
