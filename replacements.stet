@@ -9,6 +9,8 @@ import ./rules
 pub fn due(request: Request, periods: [Period]) -> List<Replacement> {
   require every period in periods { period.wear.size == request.units.size }
   claim rules.lists_replacements(request, periods, result)
+  claim rules.are_earliest_first(result)
+  claim if rules.are_units_distinct(request.units) { rules.are_listed_once(result) }
 
   var replacements = List<Replacement>()
   for index, unit in request.units {

@@ -48,6 +48,8 @@ pub fn plan(request: Request) -> Plan fails Problem {
   claim if succeeds { rules.projects_exactly(request, result.periods) }
   claim if succeeds {
     rules.lists_replacements(request, result.periods, result.replacements)
+      and rules.are_earliest_first(result.replacements)
+      and rules.are_listed_once(result.replacements)
   }
 
   inputs.check_names(request.units, request.positions)

@@ -227,3 +227,13 @@ pub spec fn lists_replacements(
       }
     }
 }
+
+pub spec fn are_earliest_first(replacements: [Replacement]) -> Bool {
+  every a in 0..replacements.size {
+    every b in 0..a { replacements[b].date <= replacements[a].date }
+  }
+}
+
+pub spec fn are_listed_once(replacements: [Replacement]) -> Bool {
+  replacements.all_distinct(replacement => replacement.unit)
+}

@@ -1,6 +1,7 @@
 import rotation { Plan, Replacement, plan }
 import ./helpers { daily, layouts, position, unit }
 import ./model
+import ./sites { random_site }
 
 fn due(planned: Plan) -> Text {
   planned.replacements.map(replacement => "{replacement.unit} {replacement.date}").join(", ")
@@ -11,6 +12,12 @@ test "replacements come earliest first, up to the day after the last period" {
   positions = [position("p", 4, "a"), position("q", 2, "b"), position("r", 2, "c")]
   expect due(plan(daily(units, positions, 0, 2))) == "b 2027-01-02"
   expect due(plan(daily(units, positions, 0, 3))) == "b 2027-01-02, a 2027-01-04"
+}
+
+test "replacements are in order across a new year, and in the request's order on one date" {
+  units = [unit("z", 400), unit("b", 300), unit("a", 400)]
+  positions = [position("p", 1, "a"), position("q", 1, "b"), position("r", 1, "z")]
+  expect due(plan(daily(units, positions, 0, 400))) == "b 2027-10-28, z 2028-02-05, a 2028-02-05"
 }
 
 test "a unit that's worn out already is due at the start" {
@@ -37,7 +44,8 @@ test "the first shortage has a date, if there is one" {
 }
 
 test "each unit is due once, at the first service that finds it worn out" {
-  request = model.random_request(u64(each(0..500)))
+  seed = u64(each(0..500))
+  request = each(model.random_request(seed), random_site(seed, 24))
   var expected = List<Replacement>()
   for day, (now, _) in model.services(rotation.Request {
     ..request,
