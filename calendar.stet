@@ -35,3 +35,19 @@ fn service_date(start: Date, interval: Interval, period: Count) -> Date? {
     :months(count) => start.plus_months(try count.checked_mul(period))
   }
 }
+
+// A later service has a later date.
+pub proof fn dates_rise(
+  start: Date,
+  interval: Interval,
+  a: Int,
+  date_a: Date,
+  b: Int,
+  date_b: Date,
+) {
+  require rules.is_service_date(start, interval, a, date_a)
+  require rules.is_service_date(start, interval, b, date_b)
+  claim (date_a <= date_b) == (a <= b)
+
+  time.epoch_day_is_monotonic(date_b, date_a)
+}

@@ -83,12 +83,7 @@ pub fn Unit.fits_in(self, position: Position) -> Bool {
 // it. A position whose rate is 0 doesn't count, or a unit could sit there forever and never be
 // replaced.
 pub fn Unit.least_useful_life(self, positions: [Position]) -> Wear {
-  claim every position in positions {
-    if rules.wears(position, self) { 0 < result <= position.rate }
-  }
-
-  claim result == 0
-    or any position in positions { rules.wears(position, self) and position.rate == result }
+  claim rules.is_least_useful_life(positions, self, result)
 
   var least: Wear? = none
   for position in positions {

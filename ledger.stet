@@ -9,7 +9,7 @@ import ./outputs { Period, Removal, Swap }
 import ./rules
 
 // The rule that a layout broke. Only a bug in the planner can cause one.
-pub type Breach = wrong_size | unit_twice | misfit | too_many_swaps | past_limit
+pub type Breach = wrong_size | unit_twice | misfit | too_many_swaps | past_limit | worn_out
 
 // Returns a period for each layout. `dates` has the start of each, and then the end of the last.
 pub fn record(request: Request, dates: [Date], layouts: [List<Text?>]) -> List<Period> {
@@ -18,17 +18,20 @@ pub fn record(request: Request, dates: [Date], layouts: [List<Text?>]) -> List<P
     rules.are_sound(request, result) and rules.projects_exactly(request, result)
   }
 
+  claim if succeeds { rules.uses_nothing_worn_out(request, result) }
   claim if succeeds {
     result.size == layouts.size
       and every at, period in result { period.start == dates[at] and period.end == dates[at + 1] }
   }
 
+  least_lives = request.units.map(unit => unit.least_useful_life(request.positions))
   var periods = List<Period>()
   var before = request.positions.map(position => position.holds)
   var wear: List<Wear> = request.units.map(unit => unit.wear)
   for at, layout in layouts {
     invariant periods.size == at and before == rules.layout_after(request, periods)
     invariant rules.are_sound(request, periods) and rules.projects_exactly(request, periods)
+    invariant rules.uses_nothing_worn_out(request, periods)
     invariant every done, period in periods {
       period.start == dates[done] and period.end == dates[done + 1]
     }
@@ -38,6 +41,7 @@ pub fn record(request: Request, dates: [Date], layouts: [List<Text?>]) -> List<P
     }
 
     period = record_period(request, before, wear, layout, dates[at], dates[at + 1])
+    check_none_worn_out(request, least_lives, wear, layout)
     before = layout
     wear = period.wear
     periods.push(period)
@@ -92,6 +96,22 @@ fn check_layout(request: Request, layout: [Text?]) {
     if not request.units.any(unit => unit.name == name and unit.fits_in(position)) {
       fail Breach.misfit
     }
+  }
+}
+
+// Keeping to the limits isn't enough, since a worn-out unit could still sit in a standby.
+fn check_none_worn_out(request: Request, least_lives: [Wear], wear: [Wear], layout: [Text?]) {
+  require least_lives.size == request.units.size, wear.size == request.units.size
+  proved require every at, unit in request.units {
+    rules.is_least_useful_life(request.positions, unit, least_lives[at])
+  }
+
+  claim succeeds == every at, unit in request.units {
+    if layout.has(unit.name) { not rules.is_worn_out(request.positions, unit, wear[at]) }
+  }
+
+  for at, unit in request.units {
+    if unit.limit - wear[at] < least_lives[at] and layout.has(unit.name) { fail Breach.worn_out }
   }
 }
 

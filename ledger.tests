@@ -49,3 +49,11 @@ test "a layout that breaks a rule never reaches the caller" {
   expect recorded([["b", "a"]], swaps_per_service: 1) fails :too_many_swaps
   expect recorded([["a", "b"], ["a", "b"]]) fails :past_limit
 }
+
+test "a unit may stand by until it's worn out, and no longer" {
+  var request = pumps(2)
+  request.positions[1].rate = 0
+  dates = List.filled_by(3, day => Date { ..new_year, day: day + 1 })
+  expect record(request, dates, [["b", none], [none, "b"]]) succeeds
+  expect record(request, dates, [["a", none], [none, "a"]]) fails :worn_out
+}

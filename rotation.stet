@@ -52,11 +52,15 @@ pub fn plan(request: Request) -> Plan fails Problem {
       and rules.are_listed_once(result.replacements)
   }
 
+  claim if succeeds { rules.retires_when_due(result.periods, result.replacements) }
+
   inputs.check_names(request.units, request.positions)
   dates = calendar.service_dates(request.start, request.interval, request.periods)
   periods = ledger.record(request, dates, schedule.choose_layouts(request)) catch breach {
     panic("the planner broke a rule: {breach.name}")
   }
 
-  Plan { replacements: replacements.due(request, periods), periods }
+  due = replacements.due(request, periods)
+  proof replacements.none_is_used_once_due(request, periods, due)
+  Plan { periods, replacements: due }
 }

@@ -193,6 +193,14 @@ pub spec fn is_worn_out(positions: [Position], unit: Unit, wear: Int) -> Bool {
     })
 }
 
+// Whether `life` is the rate of the gentlest position that wears a unit, or 0 if none does.
+pub spec fn is_least_useful_life(positions: [Position], unit: Unit, life: Int) -> Bool {
+  (every position in positions {
+    if wears(position, unit) { 0 < life <= position.rate }
+  })
+    and (life == 0 or any position in positions { wears(position, unit) and position.rate == life })
+}
+
 pub spec fn wears(position: Position, unit: Unit) -> Bool {
   position.rate > 0 and is_allowed(unit, position)
 }
@@ -236,4 +244,24 @@ pub spec fn are_earliest_first(replacements: [Replacement]) -> Bool {
 
 pub spec fn are_listed_once(replacements: [Replacement]) -> Bool {
   replacements.all_distinct(replacement => replacement.unit)
+}
+
+// Whether no unit is in a position in a period that it begins worn out.
+pub spec fn uses_nothing_worn_out(request: Request, periods: [Period]) -> Bool {
+  every at, period in periods {
+    every unit in request.units {
+      if period.layout.has(unit.name) {
+        not is_worn_out(request.positions, unit, wear_after(request, unit, periods[..at]))
+      }
+    }
+  }
+}
+
+// Whether no unit is in a position on its replacement date, or on any day after it.
+pub spec fn retires_when_due(periods: [Period], replacements: [Replacement]) -> Bool {
+  every due in replacements {
+    every period in periods {
+      if period.layout.has(due.unit) { period.end <= due.date }
+    }
+  }
 }
