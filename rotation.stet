@@ -10,6 +10,7 @@ import ./outputs
 import ./planner/schedule
 import ./replacements
 import ./rules
+import ./shortages
 
 pub type Request = inputs.Request
 pub type Unit = inputs.Unit
@@ -56,8 +57,13 @@ pub fn plan(request: Request) -> Plan fails Problem {
 
   inputs.check_names(request.units, request.positions)
   dates = calendar.service_dates(request.start, request.interval, request.periods)
-  periods = ledger.record(request, dates, schedule.choose_layouts(request)) catch breach {
+  chosen = schedule.choose(request)
+  periods = ledger.record(request, dates, chosen.layouts) catch breach {
     panic("the planner broke a rule: {breach.name}")
+  }
+
+  if not shortages.are_unavoidable(request, periods, chosen.prices) {
+    panic("the planner couldn't show that a shortage was unavoidable")
   }
 
   due = replacements.due(request, periods)

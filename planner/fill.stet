@@ -5,17 +5,47 @@
 // number of filled positions, and so the most filled positions for any allowance. The same goes for
 // filling one more position of some rate in place of a gentler one.
 
+import ../inputs { Count }
+import ../shortages { Prices }
 import ./service { Placement, Service }
 import ./vacancies { Vacancies }
 
 pub fn fill(edit service: Service) {
-  fit_spares(edit service)
-  for _ in 0..service.layout.count(held => held is none) {
-    service.place(cheapest_addition(service) else break)
-  }
+  fill_most(edit service)
 
   // The rates are settled from the harshest down, so each position is promoted at most once.
   for _ in 0..service.layout.size { service.place(cheapest_promotion(service) else break) }
+}
+
+// Returns prices which show that a new service can't fill more positions than `fill` does.
+//
+// The reward is the swaps that one more would take. A working unit's rent is how many fewer than
+// that it takes to move a vacancy to its position.
+pub fn find_prices(take service: Service) -> Prices {
+  fill_most(edit service)
+  var vacancies = Vacancies.new(service)
+  vacancies.search_from(service, service.site.harshest_first)
+
+  // No real chain is this long, so it only sets the reward when there's none.
+  out_of_reach = service.layout.size + 1
+  vacancies.search_from_store(service, out_of_reach)
+
+  reward = vacancies.swaps_to(service.store()) else panic("the search has reached the store")
+  var rents: List<Count> = List.filled(service.site.fits.size, 0)
+  for position, held in service.layout {
+    if held is some(unit) and vacancies.swaps_to(position) is some(swaps) {
+      rents[unit] = reward - swaps
+    }
+  }
+
+  Prices { reward, rents }
+}
+
+fn fill_most(edit service: Service) {
+  fit_spares(edit service)
+  for _ in 0..service.layout.count(held => held is none) {
+    service.place(cheapest_addition(service) else return)
+  }
 }
 
 // No way to fill a position is cheaper than one swap, so these need no search.

@@ -1,7 +1,8 @@
 // One period of a plan.
 
+import ../shortages { Prices }
 import ./exchange { exchange }
-import ./fill { fill }
+import ./fill { fill, find_prices }
 import ./service { Service }
 import ./site { Layout, Site, State }
 
@@ -13,4 +14,9 @@ pub fn next_layout(site: Site, state: State, biases: [Int]) -> Layout {
   fill(edit service)
   exchange(edit service)
   service.layout
+}
+
+// Biases don't change how many positions can be filled, so these prices hold for any.
+pub fn next_prices(site: Site, state: State) -> Prices {
+  find_prices(Service.new(site, state, state.lives, site.allowance))
 }

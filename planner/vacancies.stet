@@ -7,7 +7,7 @@
 import ./service { Placement, Service }
 
 // How a node can be made vacant: by giving what it has to `taker`, which was made vacant in its
-// turn. A position that the search starts from has no taker.
+// turn. A node that the search starts from has no taker.
 data Vacancy { swaps: Int, taker: Int? }
 
 pub type Vacancies {
@@ -34,6 +34,16 @@ pub fn Vacancies.search_from(edit self, service: Service, positions: [Int]) {
     if service.layout[position] is none { @offer(position, Vacancy { swaps: 0, taker: none }) }
   }
 
+  @settle(service)
+}
+
+// Searches on as if a spare could be put in for this many swaps.
+pub fn Vacancies.search_from_store(edit self, service: Service, swaps: Int) {
+  @offer(service.store(), Vacancy { swaps, taker: none })
+  @settle(service)
+}
+
+fn Vacancies.settle(edit self, service: Service) {
   for _ in 0..@cheapest.size {
     if not @is_pending.has(true) { return }
     for taker in service.site.harshest_first { @extend_from_position(service, taker) }
