@@ -46,6 +46,7 @@ pub fn plan(request: Request) -> Plan fails Problem {
   claim if succeeds { result.periods.size == request.periods }
   claim if succeeds { rules.follows_calendar(request, result.periods) }
   claim if succeeds { rules.are_sound(request, result.periods) }
+  claim if succeeds { rules.are_as_full_as_possible(request, result.periods) }
   claim if succeeds { rules.projects_exactly(request, result.periods) }
   claim if succeeds {
     rules.lists_replacements(request, result.periods, result.replacements)

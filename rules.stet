@@ -2,7 +2,7 @@
 // judges.
 
 import time { Date }
-import ./inputs { Interval, Position, Request, Unit }
+import ./inputs { Interval, Position, Request, Unit, Wear }
 import ./outputs { Period, Removal, Replacement, Swap }
 
 // Whether each name means one thing, and no unit starts in two positions.
@@ -263,5 +263,56 @@ pub spec fn retires_when_due(periods: [Period], replacements: [Replacement]) -> 
     every period in periods {
       if period.layout.has(due.unit) { period.end <= due.date }
     }
+  }
+}
+
+// Whether a unit with this wear may spend the next period in a position.
+pub spec fn may_serve(positions: [Position], unit: Unit, wear: Int, position: Position) -> Bool {
+  is_allowed(unit, position)
+    and wear + position.rate <= unit.limit
+    and not is_worn_out(positions, unit, wear)
+}
+
+// Whether a service may choose `layout`, if it finds the layout `before` and units with this wear.
+pub spec fn is_legal(request: Request, before: [Text?], wear: [Wear], layout: [Text?]) -> Bool {
+  layout.size == request.positions.size
+    and wear.size == request.units.size
+    and has_no_unit_twice(layout)
+    and swap_count(before, layout) <= request.swaps_per_service
+    and every at, position in request.positions {
+      layout[at] is none or any index, unit in request.units {
+        layout[at] == unit.name and may_serve(request.positions, unit, wear[index], position)
+      }
+    }
+}
+
+pub spec fn swap_count(before: [Text?], after: [Text?]) -> Int {
+  range_list(0, min(before.size, after.size))
+    .count(at => after[at] is not none and after[at] != before[at])
+}
+
+pub spec fn filled_count(layout: [Text?]) -> Int { layout.count(held => held is not none) }
+
+// Each unit's wear as the last of these periods projects it, or as the request gives it.
+pub spec fn latest_wear(request: Request, periods: [Period]) -> [Wear] {
+  if periods.last() is some(last) { last.wear } else { request.units.map(unit => unit.wear) }
+}
+
+// Whether no legal layout fills more than `most` positions.
+pub spec fn fills_at_most(request: Request, before: [Text?], wear: [Wear], most: Int) -> Bool {
+  every other: List<Text?> {
+    if is_legal(request, before, wear, other) { filled_count(other) <= most }
+  }
+}
+
+// Whether each service fills as many positions as any layout that it could have chosen.
+pub spec fn are_as_full_as_possible(request: Request, periods: [Period]) -> Bool {
+  every at, period in periods {
+    fills_at_most(
+      request,
+      layout_after(request, periods[..at]),
+      latest_wear(request, periods[..at]),
+      filled_count(period.layout),
+    )
   }
 }

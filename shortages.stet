@@ -6,18 +6,25 @@
 // rewards for n positions, then no layout fills n. That's true of any prices, so the planner's
 // needn't be trusted. (They're a solution to the dual of the assignment problem.)
 
-import ./inputs { Count, Request, Wear }
+import ./inputs { Count, Request, Unit, Wear }
 import ./outputs { Period }
+import ./rules
 
 // `rents` is in the order of the request's units.
 pub data Prices { reward: Count, rents: List<Count> }
 
 // Whether each period either has no shortage, or has prices which show that it couldn't have fewer.
 pub fn are_unavoidable(request: Request, periods: [Period], prices: [Prices?]) -> Bool {
+  claim if result { rules.are_as_full_as_possible(request, periods) }
+
   needed_lives = find_needed_lives(request)
   var before = request.positions.map(position => position.holds)
   var wear: List<Wear> = request.units.map(unit => unit.wear)
   for at, period in periods {
+    invariant before == rules.layout_after(request, periods[..at])
+    invariant wear == rules.latest_wear(request, periods[..at])
+    invariant rules.are_as_full_as_possible(request, periods[..at])
+
     filled = period.layout.count(held => held is not none)
     if filled < request.positions.size {
       offered = prices[at] else return false
@@ -33,6 +40,8 @@ pub fn are_unavoidable(request: Request, periods: [Period], prices: [Prices?]) -
 
 // For each unit, the life that it needs for a period in each position, or none if it doesn't fit.
 fn find_needed_lives(request: Request) -> List<List<Wear?>> {
+  claim covers_legal_choices(request, result)
+
   request.units.map(unit => {
     least = unit.least_useful_life(request.positions)
     request.positions.map(position => {
@@ -50,10 +59,24 @@ fn rules_out(
   prices: Prices,
   target: Int,
 ) -> Bool {
+  require before.size == request.positions.size, wear.size == request.units.size
+  proved require covers_legal_choices(request, needed_lives)
+  claim if result { rules.fills_at_most(request, before, wear, target - 1) }
+
   if prices.rents.size != request.units.size { return false }
   profits =
     List.filled_by(before.size, at => best_profit(request, needed_lives, before, wear, prices, at))
   most_swaps = min(request.swaps_per_service, before.size)
+  prove every other: List<Text?> {
+    if rules.is_legal(request, before, wear, other) {
+      prices.reward * rules.filled_count(other) <= profits.sum() + prices.rents.sum() + most_swaps
+    }
+  } by {
+    rewards_are_spent(
+      request.units, before, other, prices.reward, profits, prices.rents, other.size,
+    )
+  }
+
   profits.sum() + prices.rents.sum() + most_swaps < prices.reward * target
 }
 
@@ -66,6 +89,15 @@ fn best_profit(
   prices: Prices,
   at: Int,
 ) -> Int {
+  require 0 <= at < request.positions.size, before.size == request.positions.size
+  require wear.size == request.units.size, prices.rents.size == request.units.size
+  proved require covers_legal_choices(request, needed_lives)
+  claim result >= 0 and every index, unit in request.units {
+    if rules.may_serve(request.positions, unit, wear[index], request.positions[at]) {
+      result >= prices.reward - prices.rents[index] - Int(before[at] != unit.name)
+    }
+  }
+
   var best = 0
   for index, unit in request.units {
     needed = needed_lives[index][at] else continue
@@ -76,4 +108,62 @@ fn best_profit(
   }
 
   best
+}
+
+// Whether the table lets each unit serve wherever the rules do.
+spec fn covers_legal_choices(request: Request, needed_lives: [List<Wear?>]) -> Bool {
+  needed_lives.size == request.units.size and every index, unit in request.units {
+    needed_lives[index].size == request.positions.size and every at, position in request.positions {
+      every wear: Wear {
+        if rules.may_serve(request.positions, unit, wear, position) {
+          needed_lives[index][at] is some(needed) and unit.limit - wear >= needed
+        }
+      }
+    }
+  }
+}
+
+// If each position's reward is covered, then so is the total for the first `size` positions. No
+// unit is used twice, so each step can strike out one rent.
+proof fn rewards_are_spent(
+  units: [Unit],
+  before: [Text?],
+  layout: [Text?],
+  reward: Int,
+  profits: [Int],
+  rents: [Count],
+  size: Int,
+) {
+  require 0 <= size <= layout.size, before.size == layout.size, profits.size == layout.size
+  require rents.size == units.size, rules.has_no_unit_twice(layout)
+  require every profit in profits { profit >= 0 }
+  require every at in 0..size {
+    layout[at] is none or any index, unit in units {
+      layout[at] == unit.name
+        and reward <= profits[at] + rents[index] + Int(before[at] != layout[at])
+    }
+  }
+
+  claim reward * rules.filled_count(layout[..size])
+    <= profits[..size].sum() + rents.sum() + rules.swap_count(before, layout[..size])
+  decreases size
+
+  if size == 0 { return }
+  last = size - 1
+  payer = range_list(0, units.size).first_where(index => {
+    layout[last] == units[index].name
+      and reward <= profits[last] + rents[index] + Int(before[last] != layout[last])
+  })
+
+  prove rules.swap_count(before, layout[..size])
+    == rules.swap_count(before, layout[..last])
+      + Int(layout[last] is not none and layout[last] != before[last])
+  prove rules.filled_count(layout[..size])
+    == rules.filled_count(layout[..last]) + Int(layout[last] is not none)
+  if payer is some(index) {
+    rewards_are_spent(units, before, layout, reward, profits, rents.with_item_at(index, 0), last)
+  } else {
+    prove layout[last] is none
+    rewards_are_spent(units, before, layout, reward, profits, rents, last)
+  }
 }
