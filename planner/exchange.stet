@@ -15,21 +15,21 @@ pub fn exchange(edit service: Service) {
     if best_move(service) is some(move) {
       if move.swaps > service.swaps_left {
         // This is a relay that takes two services. The next one will find its second half.
-        service.place([move.first])
+        _ = service.try_place([move.first])
         return
       }
 
-      if move.second is some(second) {
-        service.place([move.first, second])
-      } else {
-        service.place([move.first])
-      }
+      if not service.try_place(move.placements()) { return }
     } else {
+      // A cycle may take more swaps than are left.
       cycle = find_cycle(service) else return
-      if not service.can_afford(cycle) { return }
-      service.place(cycle)
+      if not service.try_place(cycle) { return }
     }
   }
+}
+
+fn Move.placements(self) -> List<Placement> {
+  if @second is some(second) { [@first, second] } else { [@first] }
 }
 
 fn best_move(service: Service) -> Move? {

@@ -14,7 +14,10 @@ pub fn fill(edit service: Service) {
   fill_most(edit service)
 
   // The rates are settled from the harshest down, so each position is promoted at most once.
-  for _ in 0..service.layout.size { service.place(cheapest_promotion(service) else break) }
+  for _ in 0..service.layout.size {
+    chain = cheapest_promotion(service) else return
+    if not service.try_place(chain) { return }
+  }
 }
 
 // Returns prices which show that a new service can't fill more positions than `fill` does.
@@ -44,7 +47,8 @@ pub fn find_prices(take service: Service) -> Prices {
 fn fill_most(edit service: Service) {
   fit_spares(edit service)
   for _ in 0..service.layout.count(held => held is none) {
-    service.place(cheapest_addition(service) else return)
+    chain = cheapest_addition(service) else return
+    if not service.try_place(chain) { return }
   }
 }
 
@@ -54,7 +58,7 @@ fn fit_spares(edit service: Service) {
     if service.swaps_left == 0 { return }
     if service.layout[position] is none
         and service.best_spare(service.spares(), position) is some(unit) {
-      service.place([Placement { position, unit }])
+      _ = service.try_place([Placement { position, unit }])
     }
   }
 }

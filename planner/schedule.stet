@@ -1,6 +1,7 @@
 // Chooses the layout for each period in turn.
 
 import ../inputs { Request }
+import ../rules
 import ../shortages { Prices }
 import ./site { Site, State }
 import ./stagger { choose_biases }
@@ -14,6 +15,7 @@ pub data Schedule {
 }
 
 pub fn choose(request: Request) -> Schedule {
+  proved require rules.is_well_named(request.units, request.positions)
   claim result.layouts.size == request.periods and result.prices.size == request.periods
 
   site = Site.new(request)

@@ -2,7 +2,7 @@
 // position counts as one swap however often the planner changes its mind, or as none if it ends up
 // with the unit that it began with.
 
-import ./site { Layout, Site, State }
+import ./site { Layout, Site, State, has_no_unit_twice, swap_count }
 
 // Give `position` this unit, or leave it empty.
 pub data Placement { position: Int, unit: Int? }
@@ -16,9 +16,11 @@ pub type Service {
   is_spare: List<Bool>,
   pub readonly swaps_left: Int,
 }
+  // Whatever a search proposes, and wherever it stops, the layout is a legal one.
+  claim @site.allows(@state, @layout)
 
 // Begins by taking out each unit that can't serve another period where it is.
-pub fn Service.new(site: Site, state: State, priorities: [Int], allowance: Int) -> Service {
+pub fn Service.new(site: Site, state: State, priorities: [Int]) -> Service {
   var layout = copy state.layout, is_spare = List.filled(state.lives.size, true)
   for position, held in state.layout {
     unit = held else continue
@@ -29,7 +31,7 @@ pub fn Service.new(site: Site, state: State, priorities: [Int], allowance: Int) 
     }
   }
 
-  Service { site, state, priorities, layout, is_spare, swaps_left: allowance }
+  Service { site, state, priorities, layout, is_spare, swaps_left: site.allowance }
 }
 
 pub fn Service.can_serve(self, unit: Int, position: Int) -> Bool {
@@ -72,10 +74,6 @@ pub fn Service.extra_swaps(self, position: Int, unit: Int?) -> Int {
   @swaps_for(position, unit) - @swaps_for(position, @layout[position])
 }
 
-pub fn Service.can_afford(self, placements: [Placement]) -> Bool {
-  placements.sum(placement => @extra_swaps(placement.position, placement.unit)) <= @swaps_left
-}
-
 fn Service.swaps_for(self, position: Int, unit: Int?) -> Int {
   if unit is none or unit == @state.layout[position] { 0 } else { 1 }
 }
@@ -91,15 +89,33 @@ pub fn Service.priority(self, held: Int?) -> Int {
   if held is some(unit) { @priorities[unit] } else { 0 }
 }
 
-// Makes the placements all at once. A unit that's displaced and not placed again becomes a spare.
-pub fn Service.place(edit self, placements: [Placement]) {
-  for placement in placements {
-    if @layout[placement.position] is some(unit) { @is_spare[unit] = true }
+// Makes the placements all at once, or returns false and changes nothing if that would break a
+// rule. A unit that's displaced and not placed again becomes a spare.
+pub fn Service.try_place(edit self, placements: [Placement]) -> Bool {
+  claim result or identical(self, old self)
+
+  var layout = copy @layout
+  for placement in placements { layout[placement.position] = placement.unit }
+
+  var is_spare = List.filled(@is_spare.size, true), swaps = 0
+  for position, held in layout {
+    invariant has_no_unit_twice(layout[..position])
+    invariant swaps == swap_count(@state.layout, layout[..position])
+    invariant every done in 0..position {
+      if layout[done] is some(placed) {
+        @site.may_serve(@state.lives, placed, done) and is_spare.get(placed) == false
+      }
+    }
+
+    unit = held else continue
+    if not is_spare[unit] or not @can_serve(unit, position) { return false }
+    is_spare[unit] = false
+    swaps += @swaps_for(position, unit)
   }
 
-  for placement in placements {
-    @swaps_left -= @extra_swaps(placement.position, placement.unit)
-    @layout[placement.position] = placement.unit
-    if placement.unit is some(unit) { @is_spare[unit] = false }
-  }
+  if swaps > @site.allowance { return false }
+  @layout = layout
+  @is_spare = is_spare
+  @swaps_left = @site.allowance - swaps
+  true
 }

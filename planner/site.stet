@@ -1,6 +1,7 @@
 // The request as the planner works on it, with each unit and position known by its index.
 
 import ../inputs { Count, Request, Wear }
+import ../rules
 
 // The unit in each position.
 pub type Layout = List<Int?>
@@ -17,11 +18,12 @@ pub data Site {
 }
 
 // What changes from one period to the next.
-pub data State {
-  layout: Layout,
+pub type State {
+  pub readonly layout: Layout,
   // The wear that each unit can still take. It's negative for one that came in past its limit.
-  lives: List<Int>,
+  pub readonly lives: List<Int>,
 }
+  claim has_no_unit_twice(@layout)
 
 pub fn Site.new(request: Request) -> Site {
   rates: List<Wear> = request.positions.map(position => position.rate)
@@ -35,6 +37,8 @@ pub fn Site.new(request: Request) -> Site {
 }
 
 pub fn State.new(request: Request) -> State {
+  proved require rules.is_well_named(request.units, request.positions)
+
   State {
     layout: request.positions.map(position => {
       name = try position.holds
@@ -53,9 +57,39 @@ pub fn Site.is_worn_out(self, unit: Int, life: Int) -> Bool { life < @least_life
 
 // Runs for one period in a new layout.
 pub fn State.advance(edit self, site: Site, take layout: Layout) {
+  proved require site.allows(self, layout)
+
   for position, held in layout {
     if held is some(unit) { @lives[unit] -= site.rates[position] }
   }
 
   @layout = layout
+}
+
+// Whether a service that finds this state may choose `layout`.
+pub spec fn Site.allows(self, state: State, layout: [Int?]) -> Bool {
+  layout.size == state.layout.size
+    and has_no_unit_twice(layout)
+    and swap_count(state.layout, layout) <= @allowance
+    and every position, held in layout {
+      if held is some(unit) { @may_serve(state.lives, unit, position) }
+    }
+}
+
+pub spec fn Site.may_serve(self, lives: [Int], unit: Int, position: Int) -> Bool {
+  0 <= unit < min(lives.size, min(@fits.size, @least_life.size))
+    and 0 <= position < min(@rates.size, @fits[unit].size)
+    and @fits[unit][position]
+    and lives[unit] >= max(@rates[position], @least_life[unit])
+}
+
+pub spec fn has_no_unit_twice(layout: [Int?]) -> Bool {
+  every a in 0..layout.size {
+    every b in 0..a { layout[a] is none or layout[a] != layout[b] }
+  }
+}
+
+pub spec fn swap_count(before: [Int?], after: [Int?]) -> Int {
+  range_list(0, min(before.size, after.size))
+    .count(at => after[at] is not none and after[at] != before[at])
 }
