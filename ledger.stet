@@ -14,6 +14,10 @@ pub type Breach = wrong_size | unit_twice | misfit | too_many_swaps | past_limit
 // Returns a period for each layout. `dates` has the start of each, and then the end of the last.
 pub fn record(request: Request, dates: [Date], layouts: [List<Text?>]) -> List<Period> {
   require dates.size == layouts.size + 1
+  claim if rules.are_units_distinct(request.units) and rules.are_legal(request, layouts) {
+    succeeds
+  }
+
   claim if succeeds {
     rules.are_sound(request, result) and rules.projects_exactly(request, result)
   }
@@ -32,6 +36,8 @@ pub fn record(request: Request, dates: [Date], layouts: [List<Text?>]) -> List<P
     invariant periods.size == at and before == rules.layout_after(request, periods)
     invariant rules.are_sound(request, periods) and rules.projects_exactly(request, periods)
     invariant rules.uses_nothing_worn_out(request, periods)
+    invariant before == rules.last_layout(request, layouts[..at])
+    invariant wear == rules.wear_from(request, layouts[..at])
     invariant every done, period in periods {
       period.start == dates[done] and period.end == dates[done + 1]
     }
@@ -59,6 +65,11 @@ fn record_period(
   end: Date,
 ) -> Period {
   require before.size == request.positions.size, wear.size == request.units.size
+  claim if rules.are_units_distinct(request.units)
+      and rules.is_legal(request, before, wear, layout) {
+    succeeds
+  }
+
   claim if succeeds {
     result.layout == layout and result.start == start and result.end == end
   }
@@ -71,6 +82,14 @@ fn record_period(
   }
 
   check_layout(request, layout)
+  prove every at, position in request.positions {
+    if layout[at] is some(name) {
+      rules.wear_in(request.positions, layout, name) == position.rate
+    }
+  } by {
+    rules.wears_at_one_rate(request.positions, layout, layout[at] else "")
+  }
+
   swaps = swaps_between(request.positions, before, layout)
   if swaps.size > request.swaps_per_service { fail Breach.too_many_swaps }
   Period {
@@ -85,9 +104,7 @@ fn record_period(
 }
 
 fn check_layout(request: Request, layout: [Text?]) {
-  claim if succeeds {
-    rules.has_no_unit_twice(layout) and rules.is_compatible(request, layout)
-  }
+  claim succeeds == (rules.has_no_unit_twice(layout) and rules.is_compatible(request, layout))
 
   if layout.size != request.positions.size { fail Breach.wrong_size }
   for at, position in request.positions {
@@ -118,6 +135,7 @@ fn check_none_worn_out(request: Request, least_lives: [Wear], wear: [Wear], layo
 fn swaps_between(positions: [Position], before: [Text?], after: [Text?]) -> List<Swap> {
   require before.size == positions.size, after.size == positions.size
   claim rules.lists_swaps(positions, before, after, result)
+  claim result.size == rules.swap_count(before, after)
 
   var swaps = List<Swap>()
   for at, position in positions {
@@ -165,6 +183,12 @@ fn add_wear(request: Request, wear: [Wear], layout: [Text?]) -> List<Wear> {
     }
   }
 
+  claim succeeds == every at, unit in request.units {
+    if layout.has(unit.name) {
+      wear[at] + rules.wear_in(request.positions, layout, unit.name) <= unit.limit
+    }
+  }
+
   var totals = List<Wear>()
   for at, unit in request.units {
     totals.push(add_unit_wear(unit, wear[at], request.positions, layout))
@@ -176,7 +200,8 @@ fn add_wear(request: Request, wear: [Wear], layout: [Text?]) -> List<Wear> {
 fn add_unit_wear(unit: Unit, wear: Wear, positions: [Position], layout: [Text?]) -> Wear {
   require layout.size == positions.size
   claim if succeeds { result == wear + rules.wear_in(positions, layout, unit.name) }
-  claim if succeeds and layout.has(unit.name) { result <= unit.limit }
+  claim fails
+    == (layout.has(unit.name) and wear + rules.wear_in(positions, layout, unit.name) > unit.limit)
 
   var total = wear
   for at, position in positions {

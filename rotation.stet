@@ -56,6 +56,9 @@ pub fn plan(request: Request) -> Plan fails Problem {
 
   claim if succeeds { rules.retires_when_due(result.periods, result.replacements) }
 
+  // The search's layouts always pass the ledger's checks.
+  claim ledger.record never failed
+
   inputs.check_names(request.units, request.positions)
   dates = calendar.service_dates(request.start, request.interval, request.periods)
   chosen = schedule.choose(request)

@@ -99,6 +99,14 @@ pub spec fn wear_in(positions: [Position], layout: [Text?], unit: Text) -> Int {
     .sum(at => if layout[at] == unit { positions[at].rate } else { 0 })
 }
 
+pub proof fn wears_at_one_rate(positions: [Position], layout: [Text?], unit: Text) {
+  require layout.size == positions.size, has_no_unit_twice(layout)
+  claim layout.has(unit) or wear_in(positions, layout, unit) == 0
+  claim every at, position in positions {
+    if layout[at] == unit { wear_in(positions, layout, unit) == position.rate }
+  }
+}
+
 // Whether each unit that serves in a period ends it within its limit.
 pub spec fn keeps_limits(units: [Unit], period: Period) -> Bool {
   period.wear.size == units.size and every at, unit in units {
@@ -274,7 +282,7 @@ pub spec fn may_serve(positions: [Position], unit: Unit, wear: Int, position: Po
 }
 
 // Whether a service may choose `layout`, if it finds the layout `before` and units with this wear.
-pub spec fn is_legal(request: Request, before: [Text?], wear: [Wear], layout: [Text?]) -> Bool {
+pub spec fn is_legal(request: Request, before: [Text?], wear: [Int], layout: [Text?]) -> Bool {
   layout.size == request.positions.size
     and wear.size == request.units.size
     and has_no_unit_twice(layout)
@@ -284,6 +292,28 @@ pub spec fn is_legal(request: Request, before: [Text?], wear: [Wear], layout: [T
         layout[at] == unit.name and may_serve(request.positions, unit, wear[index], position)
       }
     }
+}
+
+// Whether each layout is legal, after a period in each of those before it.
+pub spec fn are_legal(request: Request, layouts: [List<Text?>]) -> Bool {
+  every at, layout in layouts {
+    is_legal(
+      request,
+      last_layout(request, layouts[..at]),
+      wear_from(request, layouts[..at]),
+      layout,
+    )
+  }
+}
+
+pub spec fn last_layout(request: Request, layouts: [List<Text?>]) -> [Text?] {
+  if layouts.last() is some(last) { last } else { request.positions.map(p => p.holds) }
+}
+
+pub spec fn wear_from(request: Request, layouts: [List<Text?>]) -> [Int] {
+  request.units.map(unit => {
+    unit.wear + layouts.sum(layout => wear_in(request.positions, layout, unit.name))
+  })
 }
 
 pub spec fn swap_count(before: [Text?], after: [Text?]) -> Int {

@@ -3,6 +3,7 @@
 import ../inputs { Request }
 import ../rules
 import ../shortages { Prices }
+import ./names
 import ./site { Site, State }
 import ./stagger { choose_biases }
 import ./step { next_layout, next_prices }
@@ -17,6 +18,7 @@ pub data Schedule {
 pub fn choose(request: Request) -> Schedule {
   proved require rules.is_well_named(request.units, request.positions)
   claim result.layouts.size == request.periods and result.prices.size == request.periods
+  claim rules.are_legal(request, result.layouts)
 
   site = Site.new(request)
   var state = State.new(request), layouts = List<List<Text?>>(), prices = List<Prices?>()
@@ -26,10 +28,15 @@ pub fn choose(request: Request) -> Schedule {
   }
 
   for _ in 0..request.periods {
+    invariant names.is_state_after(request, layouts, state)
+    invariant rules.are_legal(request, layouts)
+
     layout = next_layout(site, state, biases)
+    named = names.names_in(request.units, layout)
+    proof names.allowed_is_legal(request, site, layouts, state, layout, named)
+    layouts.push(named)
     prices.push(if layout.has(none) { next_prices(site, state) } else { none })
     state.advance(site, layout)
-    layouts.push(state.layout.map(held => held.map(unit => request.units[unit].name)))
   }
 
   Schedule { layouts, prices }

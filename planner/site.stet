@@ -26,6 +26,8 @@ pub type State {
   claim has_no_unit_twice(@layout)
 
 pub fn Site.new(request: Request) -> Site {
+  claim result.describes(request)
+
   rates: List<Wear> = request.positions.map(position => position.rate)
   Site {
     rates,
@@ -58,12 +60,30 @@ pub fn Site.is_worn_out(self, unit: Int, life: Int) -> Bool { life < @least_life
 // Runs for one period in a new layout.
 pub fn State.advance(edit self, site: Site, take layout: Layout) {
   proved require site.allows(self, layout)
+  claim @layout == layout and @lives.size == old @lives.size
+  claim every unit, life in @lives { life == (old @lives)[unit] - site.wear_in(layout, unit) }
 
   for position, held in layout {
     if held is some(unit) { @lives[unit] -= site.rates[position] }
   }
 
   @layout = layout
+}
+
+pub spec fn Site.describes(self, request: Request) -> Bool {
+  @allowance == request.swaps_per_service
+    and @rates == request.positions.map(position => position.rate)
+    and @fits.size == request.units.size
+    and @least_life.size == request.units.size
+    and every index, unit in request.units {
+      rules.is_least_useful_life(request.positions, unit, @least_life[index])
+        and @fits[index] == request.positions.map(position => rules.is_allowed(unit, position))
+    }
+}
+
+pub spec fn Site.wear_in(self, layout: [Int?], unit: Int) -> Int {
+  range_list(0, min(@rates.size, layout.size))
+    .sum(at => if layout[at] == unit { @rates[at] } else { 0 })
 }
 
 // Whether a service that finds this state may choose `layout`.

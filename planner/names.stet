@@ -1,0 +1,56 @@
+// Turns the planner's indexes back into names, and proves that the rules mean the same in both.
+
+import ../inputs { Request, Unit }
+import ../rules
+import ./site { Site, State, swap_count }
+
+pub fn names_in(units: [Unit], layout: [Int?]) -> List<Text?> {
+  claim are_names_of(units, layout, result)
+
+  layout.map(held => held.map(unit => units[unit].name))
+}
+
+pub spec fn are_names_of(units: [Unit], layout: [Int?], names: [Text?]) -> Bool {
+  names.size == layout.size and every at, held in layout {
+    if held is some(unit) {
+      0 <= unit < units.size and names[at] == units[unit].name
+    } else {
+      names[at] is none
+    }
+  }
+}
+
+// Whether `state` is where a period in each of these layouts leaves the request's units.
+pub spec fn is_state_after(request: Request, layouts: [List<Text?>], state: State) -> Bool {
+  are_names_of(request.units, state.layout, rules.last_layout(request, layouts))
+    and state.layout.size == request.positions.size
+    and state.lives.size == request.units.size
+    and every index, unit in request.units {
+      state.lives[index] == unit.limit - rules.wear_from(request, layouts)[index]
+    }
+}
+
+pub proof fn allowed_is_legal(
+  request: Request,
+  site: Site,
+  layouts: [List<Text?>],
+  state: State,
+  layout: [Int?],
+  names: [Text?],
+) {
+  require rules.are_units_distinct(request.units), site.describes(request)
+  require is_state_after(request, layouts, state), are_names_of(request.units, layout, names)
+  require site.allows(state, layout)
+  claim rules.is_legal(
+    request,
+    rules.last_layout(request, layouts),
+    rules.wear_from(request, layouts),
+    names,
+  )
+  claim every index, unit in request.units {
+    site.wear_in(layout, index) == rules.wear_in(request.positions, names, unit.name)
+  }
+
+  prove rules.swap_count(rules.last_layout(request, layouts), names)
+    == swap_count(state.layout, layout)
+}
