@@ -56,7 +56,8 @@ pub fn plan(request: Request) -> Plan fails Problem {
 
   claim if succeeds { rules.retires_when_due(result.periods, result.replacements) }
 
-  // The search's layouts always pass the ledger's checks.
+  // The search ends, and its layouts pass the ledger's checks.
+  claim terminates
   claim ledger.record never failed
 
   inputs.check_names(request.units, request.positions)

@@ -11,20 +11,28 @@ import ./service { Placement, Service }
 data Move { first: Placement, second: Placement?, gain: i128, swaps: Int }
 
 pub fn exchange(edit service: Service) {
-  loop {
-    if best_move(service) is some(move) {
-      if move.swaps > service.swaps_left {
-        // This is a relay that takes two services. The next one will find its second half.
-        _ = service.try_place([move.first])
-        return
-      }
+  claim terminates
 
-      if not service.try_place(move.placements()) { return }
-    } else {
-      // A cycle may take more swaps than are left.
-      cycle = find_cycle(service) else return
-      if not service.try_place(cycle) { return }
+  var standing = service.standing()
+  loop {
+    decreases (i128.max_value() - standing.0, Int.max_value() - standing.1)
+
+    best = best_move(service)
+    if best is some(move) and move.swaps > service.swaps_left {
+      // This is a relay that takes two services. The next one will find its second half.
+      _ = service.try_place([move.first])
+      return
     }
+
+    // A cycle may take more swaps than are left.
+    placements = best?.placements() else find_cycle(service) else return
+    if not service.try_place(placements) { return }
+
+    // Going on only from a better standing means that no layout comes up twice, even if a move's
+    // gain was misjudged.
+    reached = service.standing()
+    if reached <= standing { return }
+    standing = reached
   }
 }
 

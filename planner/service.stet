@@ -78,6 +78,13 @@ fn Service.swaps_for(self, position: Int, unit: Int?) -> Int {
   if unit is none or unit == @state.layout[position] { 0 } else { 1 }
 }
 
+// The score, and then the swaps that are left. A greater standing is better.
+pub fn Service.standing(self) -> (i128, Int) {
+  var score: i128 = 0
+  for position, held in @layout { score += i128(@priority(held)) * @site.rates[position] }
+  (score, @swaps_left)
+}
+
 // How much the score rises if `position` gets `unit`. The score is the sum of priority times rate.
 // An empty position adds nothing to it, so it also rises if a unit moves to a harsher one that's
 // empty.
