@@ -1,4 +1,4 @@
-// Plans two large sites, and checks that each plan meets its goal.
+// Plans large sites of several shapes, and checks that each plan meets its goal.
 
 import rotation { Fit, Plan, Position, Request, Stagger, Unit }
 import time { Date }
@@ -27,6 +27,33 @@ fn site(units: Int, positions: Int, swaps: Int, periods: Int) -> Request {
   }
 }
 
+// Each unit fits its own position and the next. The last position is empty and the spare only fits
+// the first, so filling them all takes a swap in each.
+fn chain(size: Int, swaps: Int) -> Request {
+  var request = site(size, size, swaps, 1)
+  for at, edit unit in request.units {
+    unit.fits = :only(if at == size - 1 { ["p0"] } else { ["p{at}", "p{at + 1}"] })
+  }
+
+  for at, edit position in request.positions {
+    position.holds = if at == size - 1 { none } else { "u{at}" }
+  }
+
+  request
+}
+
+// Every rate is different, and there are only units for half of the positions, the gentler half.
+fn scarce(units: Int, swaps: Int, periods: Int) -> Request {
+  var request = site(units, units * 2, swaps, periods)
+  for edit unit in request.units { unit = Unit { name: unit.name, limit: 50_000 } }
+  for at, edit position in request.positions {
+    position.rate = at + 1
+    position.holds = if at < units { "u{at}" } else { none }
+  }
+
+  request
+}
+
 fn timed(label: Str, request: Request) -> Plan {
   began = Clock.monotonic()
   plan = rotation.plan(request)
@@ -35,6 +62,12 @@ fn timed(label: Str, request: Request) -> Plan {
 }
 
 fn main() {
+  check_goals()
+  check_long_chain()
+  check_scarce_units()
+}
+
+fn check_goals() {
   even = timed("even, 150 units", site(150, 100, 20, 350))
   wear = even.periods[200].wear.sorted()
   if wear[149] - wear[0] > 200 {
@@ -51,4 +84,26 @@ fn main() {
   staggered = timed("staggered, 60 units", Request { ..site(60, 40, 8, 500), goal })
   if staggered.replacements.size != 60 { panic("some units were never used up") }
   if staggered.smallest_gap() is not some(2..) { panic("two units wear out too close together") }
+}
+
+fn check_long_chain() {
+  enough = timed("a chain of 500", chain(500, 500))
+  if not enough.periods[0].shortages.is_empty() { panic("the chain wasn't found") }
+
+  one_short = timed("a chain of 500, with 499 swaps", chain(500, 499))
+  if one_short.periods[0].shortages.size != 1 { panic("just one position should be empty") }
+}
+
+fn check_scarce_units() {
+  plan = timed("100 units for 200 positions", scarce(100, 10, 400))
+
+  // Ten units move at each service, from the gentlest positions to the harshest.
+  for at, period in plan.periods[..10] {
+    moved = 10 * (at + 1)
+    for position, held in period.layout {
+      if (held is not none) != (moved <= position < 100 or position >= 200 - moved) {
+        panic("the wrong positions are empty in period {at}")
+      }
+    }
+  }
 }

@@ -1,6 +1,7 @@
 import rotation { Period, Request, plan }
 import ./helpers { car, daily, layouts, position, unit }
 import ./model
+import ./sites { random_site }
 
 fn spread(period: Period) -> Int {
   wear = period.wear.sorted()
@@ -83,10 +84,10 @@ test "three units move round when no two of them may trade places" {
 }
 
 // This is highest when the units with the most life have the highest rates.
-fn life_times_rate(request: Request, layout: [Text?]) -> Int {
+fn life_times_rate(request: Request, layout: [Text?]) -> i128 {
   request.units.sum(unit => {
-    at = layout.find_where(held => held == unit.name) else return 0
-    (unit.limit - unit.wear) * request.positions[at].rate
+    at = layout.find_where(held => held == unit.name) else return i128(0)
+    i128(unit.limit - unit.wear) * request.positions[at].rate
   })
 }
 
@@ -97,5 +98,32 @@ test "with a swap for each position, no layout sends fresher units to harsher po
     rates = model.filled_rates(now, layout)
     rivals = model.legal_layouts(now).filter(other => model.filled_rates(now, other) >= rates)
     expect rivals.map(other => life_times_rate(now, other)).max() == life_times_rate(now, layout)
+  }
+}
+
+// With one swap for each service, a plan may take a loss now for a gain at the next.
+test "with two swaps or more, no spare or trade that the service can afford would do better" {
+  var request = random_site(u64(each(0..200)), 12)
+  request.swaps_per_service = max(request.swaps_per_service, 2)
+  for (now, layout) in model.services(request) {
+    score = life_times_rate(now, layout)
+    for moved in now.units.filter(candidate => not model.is_worn_out(now, candidate)) {
+      for to, target in now.positions {
+        if not model.has_life_for(moved, target) { continue }
+        var other = copy layout
+        other[to] = moved.name
+        if layout.find(moved.name) is some(from) {
+          displaced = now.units.first_where(candidate => layout[to] == candidate.name)
+          if displaced is some(back) and not model.has_life_for(back, now.positions[from]) {
+            continue
+          }
+
+          other[from] = layout[to]
+        }
+
+        expect model.swap_count(now, other) > now.swaps_per_service
+          or life_times_rate(now, other) <= score
+      }
+    }
   }
 }

@@ -1,0 +1,54 @@
+// Odd requests and large ones. No proof rules out a panic in the search, so these look for one.
+
+import rotation { Count, Goal, Positive, Stagger, Wear, plan }
+import ./flow
+import ./helpers { daily, position, unit }
+import ./model
+import ./sites { random_site }
+
+// Bit n of `fits` says whether the unit fits position n.
+data DrawnUnit { limit: Wear, wear: Wear?, fits: u8 }
+data DrawnPosition { rate: Wear, is_held: Bool }
+type DrawnUnits = List<DrawnUnit> where it.size <= 12
+type DrawnPositions = List<DrawnPosition> where it.size <= 8
+
+test "any amounts, allowance and gap get the fullest plan" (
+  drawn_units: DrawnUnits,
+  drawn_positions: DrawnPositions,
+  swaps: Count,
+  gap: Positive?,
+) {
+  positions = List.filled_by(drawn_positions.size, at => {
+    is_held = drawn_positions[at].is_held and at < drawn_units.size
+    position("p{at}", drawn_positions[at].rate, if is_held { "u{at}" } else { none })
+  })
+
+  units = List.filled_by(drawn_units.size, index => {
+    drawn = drawn_units[index]
+    fitting = List.filled_by(positions.size, at => at).filter(at => (drawn.fits >> at) & 1 == 1)
+    unit("u{index}", drawn.limit, drawn.wear else 0, :only(fitting.map(at => "p{at}")))
+  })
+
+  var request = daily(units, positions, swaps, 6)
+  if gap is some(wanted) {
+    request.goal = :staggered(Stagger { gap: wanted, look_ahead: 20, tries: 40 })
+  }
+
+  for (now, layout) in model.services(request) {
+    expect not flow.can_fill(now, model.filled(layout) + 1)
+    expect model.filled_rates(now, layout) == flow.harshest_rates(now, model.filled(layout))
+  }
+}
+
+test "a stagger's random variations don't panic on sites of many shapes" {
+  var request = random_site(u64(each(0..60)), 12)
+  request.goal =
+    Goal.staggered(Stagger { gap: each(3, Int.max_value()), look_ahead: 50, tries: 60 })
+  expect plan(request).periods.size == request.periods
+}
+
+test "sites of many shapes with up to 120 positions get the fullest plan" {
+  for (now, layout) in model.services(random_site(u64(each(0..40)), 120)) {
+    expect not flow.can_fill(now, model.filled(layout) + 1)
+  }
+}
