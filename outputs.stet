@@ -37,6 +37,14 @@ pub data Plan {
 // The first day on which a position is empty. It may come before any unit is worn out, if those
 // that are left only have life for gentler positions, or if there are too few swaps to put them in.
 pub fn Plan.first_shortage(self) -> Date? {
+  claim (result is none) == every period in @periods { period.shortages.is_empty() }
+  claim every at, period in @periods {
+    if not period.shortages.is_empty()
+        and @periods[..at].all(earlier => earlier.shortages.is_empty()) {
+      result == period.start
+    }
+  }
+
   @periods.first_where(period => not period.shortages.is_empty())?.start
 }
 

@@ -61,3 +61,15 @@ test "each unit is due once, at the first service that finds it worn out" {
 
   expect plan(request).replacements == expected
 }
+
+test "with a service each day, the smallest gap is the fewest days between any two replacements" {
+  planned = plan(random_site(u64(each(0..300)), 4))
+  var gaps = List<Int>()
+  for at, later in planned.replacements {
+    for earlier in planned.replacements[..at] {
+      gaps.push(later.date.day_number() - earlier.date.day_number())
+    }
+  }
+
+  expect planned.smallest_gap() == gaps.min()
+}
