@@ -28,10 +28,7 @@ fn service_date(start: Date, interval: Interval, period: Count) -> Date? {
 
   proof time.epoch_day_round_trip(start)
   match interval {
-    :days(count) => {
-      proof time.date_round_trip_from_day(time.epoch_day(start) + count * period)
-      start.plus_days(try count.checked_mul(period))
-    }
+    :days(count) => start.plus_days(try count.checked_mul(period))
     :months(count) => start.plus_months(try count.checked_mul(period))
   }
 }
@@ -48,6 +45,4 @@ pub proof fn dates_rise(
   require rules.is_service_date(start, interval, a, date_a)
   require rules.is_service_date(start, interval, b, date_b)
   claim (date_a <= date_b) == (a <= b)
-
-  time.epoch_day_is_monotonic(date_b, date_a)
 }

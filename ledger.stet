@@ -8,7 +8,7 @@ import ./inputs { Position, Request, Unit, Wear }
 import ./outputs { Period, Removal, Swap }
 import ./rules
 
-// The rule that a layout broke. Only a bug in the planner can cause one.
+// The rule that a layout broke. It's proved that the planner's layouts break none.
 pub type Breach = wrong_size | unit_twice | misfit | too_many_swaps | past_limit | worn_out
 
 // Returns a period for each layout. `dates` has the start of each, and then the end of the last.
@@ -38,10 +38,6 @@ pub fn record(request: Request, dates: [Date], layouts: [List<Text?>]) -> List<P
     invariant rules.uses_nothing_worn_out(request, periods)
     invariant before == rules.last_layout(request, layouts[..at])
     invariant wear == rules.wear_from(request, layouts[..at])
-    invariant every done, period in periods {
-      period.start == dates[done] and period.end == dates[done + 1]
-    }
-
     invariant wear.size == request.units.size and every index, unit in request.units {
       wear[index] == rules.wear_after(request, unit, periods)
     }
@@ -82,12 +78,12 @@ fn record_period(
   }
 
   check_layout(request, layout)
+
+  // A unit is in just one position, so it wears at just that rate.
   prove every at, position in request.positions {
     if layout[at] is some(name) {
       rules.wear_in(request.positions, layout, name) == position.rate
     }
-  } by {
-    rules.wears_at_one_rate(request.positions, layout, layout[at] else "")
   }
 
   swaps = swaps_between(request.positions, before, layout)

@@ -78,15 +78,6 @@ proof fn serves_before_wearing_out(
     wear_never_falls(request, unit, periods, done, at)
   }
 
-  prove not rules.is_worn_out(
-    request.positions,
-    unit,
-    rules.wear_after(request, unit, periods[..0]),
-  )
-  prove every earlier in 0..at {
-    not rules.is_worn_out(request.positions, unit, periods[earlier].wear[index])
-  }
-
   prove every later in at..periods.size { periods[at].end <= periods[later].end } by {
     calendar.dates_rise(
       request.start,

@@ -99,14 +99,6 @@ pub spec fn wear_in(positions: [Position], layout: [Text?], unit: Text) -> Int {
     .sum(at => if layout[at] == unit { positions[at].rate } else { 0 })
 }
 
-pub proof fn wears_at_one_rate(positions: [Position], layout: [Text?], unit: Text) {
-  require layout.size == positions.size, has_no_unit_twice(layout)
-  claim layout.has(unit) or wear_in(positions, layout, unit) == 0
-  claim every at, position in positions {
-    if layout[at] == unit { wear_in(positions, layout, unit) == position.rate }
-  }
-}
-
 // Whether each unit that serves in a period ends it within its limit.
 pub spec fn keeps_limits(units: [Unit], period: Period) -> Bool {
   period.wear.size == units.size and every at, unit in units {

@@ -23,7 +23,6 @@ pub fn are_unavoidable(request: Request, periods: [Period], prices: [Prices?]) -
   for at, period in periods {
     invariant before == rules.layout_after(request, periods[..at])
     invariant wear == rules.latest_wear(request, periods[..at])
-    invariant rules.are_as_full_as_possible(request, periods[..at])
 
     filled = period.layout.count(held => held is not none)
     if filled < request.positions.size {
@@ -158,8 +157,6 @@ proof fn rewards_are_spent(
   prove rules.swap_count(before, layout[..size])
     == rules.swap_count(before, layout[..last])
       + Int(layout[last] is not none and layout[last] != before[last])
-  prove rules.filled_count(layout[..size])
-    == rules.filled_count(layout[..last]) + Int(layout[last] is not none)
   if payer is some(index) {
     rewards_are_spent(units, before, layout, reward, profits, rents.with_item_at(index, 0), last)
   } else {

@@ -50,7 +50,4 @@ pub proof fn allowed_is_legal(
   claim every index, unit in request.units {
     site.wear_in(layout, index) == rules.wear_in(request.positions, names, unit.name)
   }
-
-  prove rules.swap_count(rules.last_layout(request, layouts), names)
-    == swap_count(state.layout, layout)
 }

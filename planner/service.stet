@@ -107,7 +107,6 @@ pub fn Service.try_place(edit self, placements: [Placement]) -> Bool {
   var is_spare = List.filled(@is_spare.size, true), swaps = 0
   for position, held in layout {
     invariant has_no_unit_twice(layout[..position])
-    invariant swaps == swap_count(@state.layout, layout[..position])
     invariant every done in 0..position {
       if layout[done] is some(placed) {
         @site.may_serve(@state.lives, placed, done) and is_spare.get(placed) == false
