@@ -1,6 +1,6 @@
 // Which positions are filled, when not all of them can be.
 
-import rotation { Goal, Stagger, plan }
+import rotation { Goal, Position, Stagger, Unit, plan }
 import ./flow
 import ./helpers { daily, layouts, position, unit }
 import ./model
@@ -39,6 +39,44 @@ test "the swaps that would fill one position are taken back to fill a harsher on
 
   positions = [position("p", 9), position("q", 8), position("r", 2, "a"), position("s", 1, "b")]
   expect layouts(plan(daily(units, positions, 2, 1)).periods) == "b-ac"
+}
+
+test "of two equally harsh positions, the one that leaves a gentler vacancy is filled" {
+  units = [
+    unit("a", 99, fits: :only(["p", "r"])),
+    unit("b", 99, fits: :only(["q", "s"])),
+    unit("c", 99, fits: :only(["s", "t"])),
+  ]
+
+  positions = [
+    position("p", 9),
+    position("q", 9),
+    position("r", 2, "a"),
+    position("s", 9, "b"),
+    position("t", 1, "c"),
+  ]
+
+  var request = daily(units, positions, 2, 1)
+  request.units[0].limit = each(99, 9999)
+  expect layouts(plan(request).periods) == "-bac-"
+}
+
+test "one service may make many chains to harsher positions" {
+  var units = List<Unit>(), positions = List<Position>()
+  for n in 0..12 {
+    units.push(unit("a{n}", 9, fits: :only(["p{n}", "q{n}"])))
+    units.push(unit("b{n}", 999, fits: :only(["q{n}", "r{n}"])))
+    units.push(unit("c{n}", 9, fits: :only(["r{n}", "s{n}"])))
+    positions.append([
+      position("p{n}", 2),
+      position("q{n}", 3, "a{n}"),
+      position("r{n}", 9, "b{n}"),
+      position("s{n}", 1, "c{n}"),
+    ])
+  }
+
+  expect plan(daily(units, positions, 36, 1)).periods[0].shortages
+    == List.filled_by(12, n => "s{n}")
 }
 
 test "filling more positions comes before filling a harsher one" {
