@@ -30,8 +30,8 @@ SPEC.md doesn't settle these. Each has the answer that the package gives today.
 7. I'm told to replace a unit on the first service date that it's worn out, and it isn't used after.
 
 ## Other rules
-- When not every position can be filled, harsher ones are preferred, and a working unit may be moved
-  to one. A position is never left empty to save a unit for later.
+- When not every position can be filled, harsher ones are preferred under either goal, and a working
+  unit may be moved to one. A position is never left empty to save a unit for later.
 - A unit that starts past its limit, or in a position that it doesn't fit, is taken out at the first
   service. Neither is an error.
 - A position's rate may be 0, as for a standby. A worn-out unit isn't kept there.

@@ -69,10 +69,11 @@ or if the plan would end after the year 9999.
 
 The plan uses only the units that you gave it. When you buy one, add it and plan again.
 
-Both goals are best effort. Each service first fills as many positions as it can, and spends the
-swaps that are left on the goal, so a plan isn't always the best possible over its whole length. A
-gap may be out of reach, so look at `smallest_gap()`. Staggering looks 1,000 periods past the plan's
-end, which means that a short plan already works toward it.
+Both goals are best effort. Each service first fills as many positions as it can, then moves any
+shortages to the gentlest positions that it can, and spends the swaps that are left on the goal. So
+a plan isn't always the best possible over its whole length. A gap may be out of reach, so look at
+`smallest_gap()`. Staggering looks 1,000 periods past the plan's end, which means that a short plan
+already works toward it.
 
 A car's plan takes under a second. For even wear over 350 periods, 300 units take about 8 seconds
 and 600 take a minute. Staggering runs the plan ahead up to 200 times on a large site, which for 60
@@ -80,27 +81,42 @@ units takes about 10 seconds. `Stagger`'s `tries` and `look_ahead` set how much 
 
 ## What's proved
 
+The claims are at the top of `plan` in rotation.stet, and rules.stet defines their terms.
+
 For every plan that's returned:
 - A unit's projected wear is exactly its starting wear plus the rates of the positions it served.
 - The shortages are exactly the empty positions.
 - The swaps and removals are exactly the changes from one layout to the next.
+- It has the periods that you asked for. The first begins on `start`, and the nth ends, and the next
+  begins, n intervals after `start`. This takes the standard library's calendar as given.
 - The replacements are the units that are worn out at the start or at the end of some period, each
-  with the first such date.
+  with the first such date. They come earliest first, and no unit is listed twice.
+- `first_shortage` is the start of the first period that has one.
 
-It's also proved that a request with a naming problem is refused, and that any other is refused
-only as ending too late.
+It's also proved that `plan` refuses a request just when it has a naming problem or would end after
+the year 9999, and that it never loops forever. That sets no limit on how long it takes, and doesn't
+rule out a panic.
 
-**Checked on every call,** with a proof that no plan is returned unless it passes. A bug in the
-search would panic, and couldn't give you a plan that breaks these:
+**Checked on every call,** with a proof that no plan is returned unless it passes:
 - No unit is in two positions at once, or in one that it doesn't fit.
 - No service has more swaps than the allowance.
-- No unit serves past its limit.
+- No unit serves past its limit, or is in any position on or after its replacement date.
+- No service leaves more positions empty than any other layout that keeps those three rules would.
+  This is about each service as it finds the units, and not about what earlier ones could have done.
+
+The first three are checked on each move that the search proposes, and a move that breaks one is
+dropped. It's proved that what's left passes a second check against your own request, so such a
+move can't cause a panic there. The fourth is checked on the finished plan, from evidence that the
+search supplies, and `plan` panics if that fails.
 
 **Only tested:**
-- The search passes those checks, and ends.
-- Each service fills as many positions as any legal layout would, and uses no worn-out unit. For
-  even wear with a swap for each position, no layout gives fresher units harsher positions. These
-  are compared with every layout of small random sites.
+- That `plan` doesn't panic, which it would if the shortage check failed, or if the search had a bad
+  index, an overflow or a broken assumption. The tests use extreme amounts, random sites of many
+  shapes with up to 120 positions, and a few fixed ones with up to 500.
+- That the positions left empty are the gentlest possible, under either goal. Random sites of up to
+  24 positions are compared with a separate model, which is itself compared with every layout of
+  small sites.
+- For even wear with a swap for each position, that no layout which serves the same rates gives
+  fresher units harsher positions. This is compared with every layout of small sites.
 - How even the wear is with fewer swaps, and how well replacements are spaced.
-- The calendar dates, that replacements are in order and listed once, `first_shortage` and
-  `smallest_gap`.
+- Which naming problem is reported, the order of replacements on one date, and `smallest_gap`.
