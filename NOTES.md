@@ -16,6 +16,10 @@ SPEC.md doesn't settle these. Each has the answer that the package gives today.
 - **Which positions go short?** The gentlest that can. A service fills as many positions as it can,
   then as many as it can of the harshest rate, then of the next, and only then evens or staggers the
   wear. So one harshest position comes before two others whose rates would add up to more.
+- **May a service make its own period worse, to help a later one?** No. So if the only way to fill
+  a position is to leave a harsher one empty for a period, it stays empty until wear opens another
+  way. With one swap, and rates of 5 (empty), 9 and 1, the unit at 9 isn't moved to 5 so that the
+  one at 1 can follow it. The alternative is a short gap in the harsher position.
 - **Are replacements part of the plan?** No. It uses only the units that it was given, and says when
   each needs replacing. A caller who buys one plans again.
 

@@ -70,10 +70,12 @@ or if the plan would end after the year 9999.
 The plan uses only the units that you gave it. When you buy one, add it and plan again.
 
 Both goals are best effort. Each service first fills as many positions as it can, then moves any
-shortages to the gentlest positions that it can, and spends the swaps that are left on the goal. So
-a plan isn't always the best possible over its whole length. A gap may be out of reach, so look at
-`smallest_gap()`. Staggering looks 1,000 periods past the plan's end, which means that a short plan
-already works toward it.
+shortages to the gentlest positions that it can. If it would take more swaps to do better, it makes
+a start for later services to finish. Otherwise it spends the swaps that are left on the goal. So a
+plan isn't always the best possible over its whole length.
+
+A gap may be out of reach, so look at `smallest_gap()`. Staggering looks 1,000 periods past the
+plan's end, which means that a short plan already works toward it.
 
 A car's plan takes under a second. For even wear over 350 periods, 300 units take about 8 seconds
 and 600 take a minute. Staggering runs the plan ahead up to 200 times on a large site, which for 60
@@ -116,6 +118,7 @@ search supplies, and `plan` panics if that fails.
 - That the positions left empty are the gentlest possible, under either goal. Random sites of up to
   24 positions are compared with a separate model, which is itself compared with every layout of
   small sites.
+- That a shortage which takes several services' swaps does end, on sites where nothing wears out.
 - For even wear with a swap for each position, that no layout which serves the same rates gives
   fresher units harsher positions. This is compared with every layout of small sites.
 - How even the wear is with fewer swaps, and how well replacements are spaced.

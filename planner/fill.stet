@@ -15,9 +15,36 @@ pub fn fill(edit service: Service) {
 
   // The rates are settled from the harshest down, so each position is promoted at most once.
   for _ in 0..service.layout.size {
-    chain = cheapest_promotion(service) else return
+    chain = cheapest_promotion(service, service.swaps_left) else return
     if not service.try_place(chain) { return }
   }
+}
+
+// After `fill`, spends the swaps that are left on part of a chain that it couldn't afford, so that
+// a later service can finish it. That serves the same rates. Returns false if there's none to
+// begin.
+pub fn begin_long_chain(edit service: Service) -> Bool {
+  if service.swaps_left == 0 or not service.layout.has(none) { return false }
+  part = part_of_addition(service) else part_of_promotion(service) else return false
+  service.try_place(part)
+}
+
+// Begins at the spare's end. The last unit that's displaced waits as a spare, nearer the vacancy.
+fn part_of_addition(service: Service) -> List<Placement>? {
+  chain = try cheapest_addition(service, Int.max_value())
+  copy chain[..service.swaps_left]
+}
+
+// Begins at the vacancy, and moves it along. It mustn't be left in a harsher position, so a chain
+// that passes through one isn't begun.
+fn part_of_promotion(service: Service) -> List<Placement>? {
+  chain = try cheapest_promotion(service, Int.max_value())
+  rates = chain[1..].map(placement => service.site.rates[placement.position])
+  if rates.min() != rates.max() { return none }
+
+  var part = copy chain[chain.size - service.swaps_left - 1..]
+  part[0].unit = none
+  part
 }
 
 // Returns prices which show that a new service can't fill more positions than `fill` does.
@@ -47,7 +74,7 @@ pub fn find_prices(take service: Service) -> Prices {
 fn fill_most(edit service: Service) {
   fit_spares(edit service)
   for _ in 0..service.layout.count(held => held is none) {
-    chain = cheapest_addition(service) else return
+    chain = cheapest_addition(service, service.swaps_left) else return
     if not service.try_place(chain) { return }
   }
 }
@@ -63,20 +90,20 @@ fn fit_spares(edit service: Service) {
   }
 }
 
-// Returns the cheapest chain that fills one more position, if it's affordable.
-fn cheapest_addition(service: Service) -> List<Placement>? {
-  if service.swaps_left == 0 or service.spares().is_empty() { return none }
+// Returns the cheapest chain that fills one more position, if it takes at most `budget` swaps.
+fn cheapest_addition(service: Service, budget: Int) -> List<Placement>? {
+  if budget == 0 or service.spares().is_empty() { return none }
 
   var vacancies = Vacancies.new(service)
   vacancies.search_from(service, service.site.harshest_first)
   swaps = try vacancies.swaps_to(service.store())
-  if swaps > service.swaps_left { return none }
+  if swaps > budget { return none }
   vacancies.chain_to(service, service.store())
 }
 
 // Returns the cheapest chain that fills a position and empties a gentler one, for the harshest rate
 // that can afford it. One may be free, by taking back a swap that this service made elsewhere.
-fn cheapest_promotion(service: Service) -> List<Placement>? {
+fn cheapest_promotion(service: Service, budget: Int) -> List<Placement>? {
   if not service.layout.has(none) { return none }
 
   // One search serves all the rates. What it found from harsher ones can't mislead it, since none
@@ -90,7 +117,7 @@ fn cheapest_promotion(service: Service) -> List<Placement>? {
     if gentler.is_empty() { return none }
 
     vacancies.search_from(service, equally_harsh)
-    if cheapest_to_empty(service, vacancies, gentler) is some(end) {
+    if cheapest_to_empty(service, vacancies, gentler, budget) is some(end) {
       return vacancies.chain_to(service, end)
     }
   }
@@ -99,10 +126,15 @@ fn cheapest_promotion(service: Service) -> List<Placement>? {
 }
 
 // A tie goes to the gentlest position, and then to the unit of highest priority.
-fn cheapest_to_empty(service: Service, vacancies: Vacancies, positions: [Int]) -> Int? {
+fn cheapest_to_empty(
+  service: Service,
+  vacancies: Vacancies,
+  positions: [Int],
+  budget: Int,
+) -> Int? {
   affordable = positions.filter_map(position => {
     swaps = (try vacancies.swaps_to(position)) + service.extra_swaps(position, none)
-    if swaps > service.swaps_left { return none }
+    if swaps > budget { return none }
     priority = service.priority(service.layout[position])
     some((swaps, service.site.rates[position], -priority, position))
   })

@@ -2,7 +2,7 @@
 
 import ../shortages { Prices }
 import ./exchange { exchange }
-import ./fill { fill, find_prices }
+import ./fill { begin_long_chain, fill, find_prices }
 import ./service { Service }
 import ./site { Layout, Site, State }
 
@@ -14,7 +14,7 @@ pub fn next_layout(site: Site, state: State, biases: [Int]) -> Layout {
   priorities = List.filled_by(biases.size, unit => state.lives[unit] + biases[unit])
   var service = Service.new(site, state, priorities)
   fill(edit service)
-  exchange(edit service)
+  if not begin_long_chain(edit service) { exchange(edit service) }
   service.layout
 }
 

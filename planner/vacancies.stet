@@ -83,7 +83,7 @@ fn Vacancies.offer(edit self, node: Int, vacancy: Vacancy) {
 }
 
 // Returns the placements that fill an empty position, and move its vacancy to `end`. If that's the
-// store, they fill one more position than before.
+// store, they fill one more position than before. They're listed from `end` back to the empty one.
 pub fn Vacancies.chain_to(self, service: Service, end: Int) -> List<Placement> {
   store = service.store()
   var chain = List<Placement>(), giver = end

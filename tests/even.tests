@@ -1,4 +1,5 @@
 import rotation { Period, Request, plan }
+import ./flow
 import ./helpers { car, daily, layouts, position, unit }
 import ./model
 import ./sites { random_site }
@@ -101,11 +102,20 @@ test "with a swap for each position, no layout sends fresher units to harsher po
   }
 }
 
+// Whether a service with any number of swaps could fill more positions, or harsher ones.
+fn has_shortage_to_work_on(now: Request, layout: [Text?]) -> Bool {
+  unlimited = Request { ..now, swaps_per_service: Int.max_value() }
+  filled = model.filled(layout)
+  flow.can_fill(unlimited, filled + 1)
+    or flow.harshest_rates(unlimited, filled) != model.filled_rates(now, layout)
+}
+
 // With one swap for each service, a plan may take a loss now for a gain at the next.
 test "with two swaps or more, no spare or trade that the service can afford would do better" {
   var request = random_site(u64(each(0..200)), 12)
   request.swaps_per_service = max(request.swaps_per_service, 2)
   for (now, layout) in model.services(request) {
+    if has_shortage_to_work_on(now, layout) { continue }
     score = life_times_rate(now, layout)
     for moved in now.units.filter(candidate => not model.is_worn_out(now, candidate)) {
       for to, target in now.positions {

@@ -30,7 +30,7 @@ test "the harshest position is filled first, by the freshest spare" {
   expect layouts(plan(request).periods) == "-b ab"
 }
 
-test "working units move over to make room for a spare, if the allowance covers them all" {
+test "working units move over to make room for a spare, as fast as the allowance lets them" {
   units = [
     unit("a", 9, fits: :only(["p", "q"])),
     unit("b", 9, fits: :only(["q", "r"])),
@@ -39,7 +39,7 @@ test "working units move over to make room for a spare, if the allowance covers 
 
   positions = [position("p", 1), position("q", 1, "a"), position("r", 1, "b")]
   expect layouts(plan(daily(units, positions, 3, 1)).periods) == "abc"
-  expect layouts(plan(daily(units, positions, 2, 1)).periods) == "-ab"
+  expect layouts(plan(daily(units, positions, 2, 2)).periods) == "-bc abc"
 }
 
 test "there may be no units, no positions or no periods" {
