@@ -49,6 +49,12 @@ test "units that can never share a position are spaced apart too" {
   expect is_spaced(staggered(request, 4), 4, 4)
 }
 
+test "pumps with years of life are spaced apart when most positions are standbys" {
+  units = ["a", "b", "c"].map(name => unit(name, 58_334))
+  positions = [position("duty", 168, "a"), position("p", 5, "b"), position("q", 5, "c")]
+  expect is_spaced(staggered(daily(units, positions, 2, 1500), 12), 3, 12)
+}
+
 test "a gap that's out of reach still spreads the replacements" {
   expect is_spaced(staggered(car(4, 4, 200), each(20, Int.max_value())), 4, 10)
 }
