@@ -55,6 +55,21 @@ test "pumps with years of life are spaced apart when most positions are standbys
   expect is_spaced(staggered(daily(units, positions, 2, 1500), 12), 3, 12)
 }
 
+// One duty position and a standby for each other pump. Each pump has life for at least 40 periods
+// of duty, so running them in turn would space them far more widely than these tests ask.
+fn pumps(count: Int, duty: Int, standby: Int) -> Request {
+  units = List.filled_by(count, at => unit("u{at}", 30_000))
+  positions =
+    List.filled_by(count, at => position("p{at}", if at == 0 { duty } else { standby }, "u{at}"))
+  daily(units, positions, 2, 1200)
+}
+
+test "a gap is reached if running the pumps in turn would reach it" {
+  count = each(2, 3, 4)
+  gap = each(3, 6, 12)
+  expect is_spaced(staggered(pumps(count, each(168, 720), each(0, 2, 5, 10)), gap), count, gap)
+}
+
 test "a gap that's out of reach still spreads the replacements" {
   expect is_spaced(staggered(car(4, 4, 200), each(20, Int.max_value())), 4, 10)
 }
