@@ -31,7 +31,8 @@ pub fn choose_biases(site: Site, state: State, stagger: Stagger, periods: Int) -
   var rng = random.new(1)
   horizon = periods + min(stagger.look_ahead, Int.max_value() - periods)
   var best = run_trial(site, state, List.filled(state.lives.size, 0), stagger.gap, horizon)
-  steps = staircase_steps(site, min(stagger.gap, best.retirements.last()?.period else 0))
+  steps =
+    staircase_steps(site, state.lives, min(stagger.gap, best.retirements.last()?.period else 0))
   for attempt in 0..(stagger.tries else default_tries(site)) {
     if best.gaps.all(gap => gap == stagger.gap) { break }
     proposal = if attempt < steps.size {
@@ -100,13 +101,20 @@ fn staircase(lives: [Int], step: i128) -> List<i128> {
   biases
 }
 
-// Returns steps that each grow by about an eighth, up to twice what a gap should need.
-fn staircase_steps(site: Site, gap: Int) -> List<i128> {
+// Returns steps that each grow by about an eighth, up to twice what a gap usually needs. The rates
+// can make it need far more, so then they double, until the units would be used strictly in turn.
+fn staircase_steps(site: Site, lives: [Int], gap: Int) -> List<i128> {
   mean_rate = bias_per_period(site)
   var steps = List<i128>(), step = mean_rate
   while step <= 2 * mean_rate * gap {
     steps.push(step)
     step += max(step / 8, max(mean_rate / 2, 1))
+  }
+
+  longest_life = lives.max() else 0
+  while step <= 2 * longest_life {
+    steps.push(step)
+    step *= 2
   }
 
   steps

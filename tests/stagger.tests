@@ -55,8 +55,7 @@ test "pumps with years of life are spaced apart when most positions are standbys
   expect is_spaced(staggered(daily(units, positions, 2, 1500), 12), 3, 12)
 }
 
-// One duty position and a standby for each other pump. Each pump has life for at least 40 periods
-// of duty, so running them in turn would space them far more widely than these tests ask.
+// One duty position and a standby for each other pump.
 fn pumps(count: Int, duty: Int, standby: Int) -> Request {
   units = List.filled_by(count, at => unit("u{at}", 30_000))
   positions =
@@ -64,10 +63,31 @@ fn pumps(count: Int, duty: Int, standby: Int) -> Request {
   daily(units, positions, 2, 1200)
 }
 
+// The smallest gap if each position, in order, takes the first free pump that has the life for it.
+fn gap_in_turn(take now: Request) -> Int {
+  var retired = List<Int>()
+  for day in 0..now.periods {
+    var placed = List<Int>()
+    for place in now.positions {
+      for at, edit pump in now.units {
+        if placed.has(at) or not model.has_life_for(pump, place) { continue }
+        pump.wear += place.rate
+        placed.push(at)
+        break
+      }
+    }
+
+    retired.grow_to(now.units.count(pump => model.is_worn_out(now, pump)), day)
+  }
+
+  List.filled_by(retired.size - 1, at => retired[at + 1] - retired[at]).min()
+    else panic("each pump wears out")
+}
+
 test "a gap is reached if running the pumps in turn would reach it" {
-  count = each(2, 3, 4)
+  request = pumps(each(2, 3, 4), each(168, 720), each(0, 2, 5, 10))
   gap = each(3, 6, 12)
-  expect is_spaced(staggered(pumps(count, each(168, 720), each(0, 2, 5, 10)), gap), count, gap)
+  expect is_spaced(staggered(request, gap), request.units.size, min(gap, gap_in_turn(request)))
 }
 
 test "a gap that's out of reach still spreads the replacements" {
