@@ -90,6 +90,15 @@ test "a gap is reached if running the pumps in turn would reach it" {
   expect is_spaced(staggered(request, gap), request.units.size, min(gap, gap_in_turn(request)))
 }
 
+// Wear is in hours, a period is a month, and the standby has a short test run each week.
+test "a standby that wears a little doesn't hide that both pumps give out together" {
+  units = [unit("a", 20_000), unit("b", 20_000)]
+  request = daily(units, [position("duty", 720, "a"), position("standby", 10, "b")], 2, 120)
+  periods = staggered(request, 6).periods
+  last_duties = ["a", "b"].filter_map(name => periods.find_last_where(p => p.layout[0] == name))
+  expect (last_duties[0] - last_duties[1]).abs() >= 6
+}
+
 test "a gap that's out of reach still spreads the replacements" {
   expect is_spaced(staggered(car(4, 4, 200), each(20, Int.max_value())), 4, 10)
 }
