@@ -63,10 +63,29 @@ fn pumps(count: Int, duty: Int, standby: Int) -> Request {
   daily(units, positions, 2, 1200)
 }
 
-// The smallest gap if each position, in order, takes the first free pump that has the life for it.
-fn gap_in_turn(take now: Request) -> Int {
-  var retired = List<Int>()
-  for day in 0..now.periods {
+// The fewest periods between two pumps wearing out, and between two becoming unfit for duty.
+data Gaps { worn_out: Int, unfit: Int }
+
+// `services` has the site as each service finds it.
+fn smallest_gaps(services: [Request]) -> Gaps {
+  var worn_out = List<Int>(), unfit = List<Int>()
+  for day, now in services {
+    worn_out.grow_to(now.units.count(pump => model.is_worn_out(now, pump)), day)
+    unfit.grow_to(now.units.count(pump => not model.has_life_for(pump, now.positions[0])), day)
+  }
+
+  Gaps { worn_out: smallest_step(worn_out), unfit: smallest_step(unfit) }
+}
+
+fn smallest_step(days: [Int]) -> Int {
+  List.filled_by(days.size - 1, at => days[at + 1] - days[at]).min() else panic("two pumps expire")
+}
+
+// Each position, in order, takes the first free pump that has the life for it.
+fn run_in_turn(take now: Request) -> List<Request> {
+  var services = List<Request>()
+  for _ in 0..now.periods {
+    services.push(now)
     var placed = List<Int>()
     for place in now.positions {
       for at, edit pump in now.units {
@@ -76,18 +95,26 @@ fn gap_in_turn(take now: Request) -> Int {
         break
       }
     }
-
-    retired.grow_to(now.units.count(pump => model.is_worn_out(now, pump)), day)
   }
 
-  List.filled_by(retired.size - 1, at => retired[at + 1] - retired[at]).min()
-    else panic("each pump wears out")
+  services
 }
 
 test "a gap is reached if running the pumps in turn would reach it" {
   request = pumps(each(2, 3, 4), each(168, 720), each(0, 2, 5, 10))
   gap = each(3, 6, 12)
-  expect is_spaced(staggered(request, gap), request.units.size, min(gap, gap_in_turn(request)))
+  in_turn = smallest_gaps(run_in_turn(request))
+  expect is_spaced(staggered(request, gap), request.units.size, min(gap, in_turn.worn_out))
+}
+
+// Spacing the replacements comes first, so this asks for no more than running in turn gives those.
+test "pumps become unfit for duty a gap apart, if running them in turn would do that too" {
+  var request = pumps(each(2, 3, 4), each(168, 720), each(0, 2, 5, 10))
+  in_turn = smallest_gaps(run_in_turn(request))
+  gap = each(3, 6, 12)
+  if min(in_turn.worn_out, in_turn.unfit) < gap { return }
+  request.goal = :staggered(Stagger { gap })
+  expect smallest_gaps(model.services(request).map(((now, _)) => now)).unfit >= gap
 }
 
 // Wear is in hours, a period is a month, and the standby has a short test run each week.
