@@ -13,6 +13,10 @@ SPEC.md doesn't settle these. Each has the answer that the package gives today.
 - **When is a replacement needed?** When a unit can't serve one more whole period in any wearing
   position that it fits. A harsh position can go short before that, so a plan also gives the date of
   its first shortage.
+- **Which dates does staggering space?** The replacement dates first. Then, as far as that allows,
+  the dates on which units become too worn for the harshest positions that they fit. So with a
+  lightly worn standby, pumps can still become unfit for duty together, above all if the gap is out
+  of reach, and `smallest_gap` won't show it. The alternative is to put those dates first.
 - **Which positions go short?** The gentlest that can. A service fills as many positions as it can,
   then as many as it can of the harshest rate, then of the next, and only then evens or staggers the
   wear. So one harshest position comes before two others whose rates would add up to more.

@@ -74,8 +74,11 @@ shortages to the gentlest positions that it can. If it would take more swaps to 
 a start for later services to finish. Otherwise it spends the swaps that are left on the goal. So a
 plan isn't always the best possible over its whole length.
 
-A gap may be out of reach, so look at `smallest_gap()`. Staggering looks 1,000 periods past the
-plan's end, which means that a short plan already works toward it.
+A gap may be out of reach, so look at `smallest_gap()`. Once the replacements are spaced, staggering
+also tries to space the dates on which units become too worn for the harshest positions that they
+fit. With a lightly worn standby those come long before the replacements, and `smallest_gap()`
+doesn't measure them. Staggering looks 1,000 periods past the plan's end, which means that a short
+plan already works toward the gap.
 
 A car's plan takes under a second. For even wear over 350 periods, 300 units take about 8 seconds
 and 600 take a minute. Staggering runs the plan ahead up to 200 times on a large site, which for 60

@@ -14,6 +14,8 @@ pub data Site {
   fits: List<List<Bool>>,
   // For each unit, the life below which it's worn out.
   least_life: List<Wear>,
+  // For each unit, the rate of the harshest position that it fits, or 0 if it fits none.
+  harshest_rate: List<Wear>,
   allowance: Count,
 }
 
@@ -29,11 +31,17 @@ pub fn Site.new(request: Request) -> Site {
   claim result.describes(request)
 
   rates: List<Wear> = request.positions.map(position => position.rate)
+  fits = request.units.map(unit => request.positions.map(position => unit.fits_in(position)))
+  harshest_first = List.filled_by(rates.size, at => at).sorted_by(at => -rates[at])
   Site {
     rates,
-    harshest_first: List.filled_by(rates.size, at => at).sorted_by(at => -rates[at]),
-    fits: request.units.map(unit => request.positions.map(position => unit.fits_in(position))),
+    harshest_first,
+    fits,
     least_life: request.units.map(unit => unit.least_useful_life(request.positions)),
+    harshest_rate: fits.map(row => {
+      harshest = harshest_first.first_where(at => row[at]) else return 0
+      rates[harshest]
+    }),
     allowance: request.swaps_per_service,
   }
 }

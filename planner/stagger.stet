@@ -13,17 +13,25 @@ import ./step { next_layout }
 // This is far more than any life, and keeps the sums of priorities times rates within an i128.
 const max_bias = 100 * max_wear
 
-// A unit is worn out once `period` periods have passed.
-data Retirement { unit: Int, period: Int }
+// A unit has too little life left once `period` periods have passed.
+data Expiry { unit: Int, period: Int }
 
-data Trial {
-  biases: List<Int>,
+data Spacing {
   // Earliest first.
-  retirements: List<Retirement>,
-  // The gaps between neighboring retirements, smallest first. A gap counts as no more than the one
+  expiries: List<Expiry>,
+  // The gaps between neighboring expiries, smallest first. A gap counts as no more than the one
   // that was asked for, as does that of a unit which outlasts the trial. So a greater list is
   // better.
   gaps: List<Int>,
+}
+
+data Trial {
+  biases: List<Int>,
+  // When the units wear out.
+  retirements: Spacing,
+  // When they can no longer serve in the harshest positions that they fit. Units can do that
+  // together and still retire far apart, if they then queue for a much gentler position.
+  step_downs: Spacing,
 }
 
 pub fn choose_biases(site: Site, state: State, stagger: Stagger, periods: Int) -> List<Int> {
@@ -31,20 +39,32 @@ pub fn choose_biases(site: Site, state: State, stagger: Stagger, periods: Int) -
   var rng = random.new(1)
   horizon = periods + min(stagger.look_ahead, Int.max_value() - periods)
   var best = run_trial(site, state, List.filled(state.lives.size, 0), stagger.gap, horizon)
-  steps =
-    staircase_steps(site, state.lives, min(stagger.gap, best.retirements.last()?.period else 0))
+  var current = best
+  last_retirement = best.retirements.expiries.last()?.period else 0
+  steps = staircase_steps(site, state.lives, min(stagger.gap, last_retirement))
   for attempt in 0..(stagger.tries else default_tries(site)) {
-    if best.gaps.all(gap => gap == stagger.gap) { break }
+    if best.retirements.reaches(stagger.gap) and best.step_downs.reaches(stagger.gap) { break }
+
+    // The step-downs wait their turn, since they'd break the ties that the search depends on.
+    is_retired_apart = current.retirements.reaches(stagger.gap)
     proposal = if attempt < steps.size {
       staircase(state.lives, steps[attempt])
     } else {
-      vary(site, best, stagger.gap, edit rng)
+      narrow = if is_retired_apart { current.step_downs } else { current.retirements }
+      vary(site, current.biases, narrow, stagger.gap, edit rng)
     }
 
     trial = run_trial(site, state, normalized(proposal), stagger.gap, horizon)
+    if trial.score() > best.score() { best = trial }
 
     // Taking a tie lets the search cross biases that make no difference by themselves.
-    if trial.gaps >= best.gaps { best = trial }
+    is_no_worse = if is_retired_apart {
+      trial.score() >= current.score()
+    } else {
+      trial.retirements.gaps >= current.retirements.gaps
+    }
+
+    if is_no_worse { current = trial }
   }
 
   best.biases
@@ -56,37 +76,42 @@ fn default_tries(site: Site) -> Int {
   (100_000 / max(pairs, 1)).clamp(200, 2000)
 }
 
+// A greater score is better.
+fn Trial.score(self) -> (List<Int>, List<Int>) { (@retirements.gaps, @step_downs.gaps) }
+
 fn run_trial(site: Site, start: State, take biases: List<Int>, gap: Int, horizon: Int) -> Trial {
-  retirements = find_retirements(site, start, biases, horizon)
-  var gaps = List.filled(biases.size, gap)
-  for at in 1..retirements.size {
-    gaps[at] = min(retirements[at].period - retirements[at - 1].period, gap)
-  }
-
-  Trial { biases, retirements, gaps: gaps.sorted() }
-}
-
-fn find_retirements(site: Site, start: State, biases: [Int], horizon: Int) -> List<Retirement> {
-  var state = copy start, retirements = List<Retirement>()
-
-  // A unit that's worn out already may have been so for years. Keeping the next one a gap away from
-  // today would only squeeze the rest together.
-  var is_retired = List.filled_by(biases.size, unit => site.is_worn_out(unit, start.lives[unit]))
-  for period in 0..=horizon {
-    for unit, life in state.lives {
-      if not is_retired[unit] and site.is_worn_out(unit, life) {
-        is_retired[unit] = true
-        retirements.push(Retirement { unit, period })
-      }
-    }
-
+  var state = copy start, retirements = List<Expiry>(), step_downs = List<Expiry>()
+  for done in 0..horizon {
     before = copy state
     state.advance(site, next_layout(site, before, biases))
     if state == before { break }
+
+    // A unit that has expired already may have done so years ago. Keeping the next one a gap away
+    // from today would only squeeze the rest together.
+    for unit, life in state.lives {
+      expiry = Expiry { unit, period: done + 1 }
+      if life < site.least_life[unit] <= before.lives[unit] { retirements.push(expiry) }
+      if life < site.harshest_rate[unit] <= before.lives[unit] { step_downs.push(expiry) }
+    }
   }
 
-  retirements
+  Trial {
+    retirements: Spacing.new(retirements, biases.size, gap),
+    step_downs: Spacing.new(step_downs, biases.size, gap),
+    biases,
+  }
 }
+
+fn Spacing.new(take expiries: List<Expiry>, units: Int, gap: Int) -> Spacing {
+  var gaps = List.filled(units, gap)
+  for at in 1..expiries.size {
+    gaps[at] = min(expiries[at].period - expiries[at - 1].period, gap)
+  }
+
+  Spacing { expiries, gaps: gaps.sorted() }
+}
+
+fn Spacing.reaches(self, gap: Int) -> Bool { @gaps.all(reached => reached == gap) }
 
 // Returns biases that would set the units' lives `step` apart, in the order that they're in now.
 //
@@ -120,20 +145,20 @@ fn staircase_steps(site: Site, lives: [Int], gap: Int) -> List<i128> {
   steps
 }
 
-// Returns a variation on a trial's biases. At least two of its units must have retired.
-fn vary(site: Site, trial: Trial, gap: Int, edit rng: Rng) -> List<i128> {
+// Returns a variation on the biases that gave this spacing, which must have at least two expiries.
+fn vary(site: Site, tried: [Int], spacing: Spacing, gap: Int, edit rng: Rng) -> List<i128> {
   // A gap that's out of reach pins the first units in the harshest positions, where those of equal
   // rate wear out together. So the aim only creeps up from one of the narrower gaps so far.
-  reached = trial.gaps[rng.below(trial.retirements.size / 2)]
+  reached = spacing.gaps[rng.below(spacing.expiries.size / 2)]
   aim = min(reached + 1 + rng.below(reached + 2), gap)
 
   // Any of the units that tie may be the one to go first.
-  var order = copy trial.retirements
+  var order = copy spacing.expiries
   rng.shuffle(edit order)
-  order.sort_by(retirement => retirement.period)
+  order.sort_by(expiry => expiry.period)
 
   mean_rate = bias_per_period(site)
-  var biases = trial.biases.map(bias => i128(bias))
+  var biases = tried.map(bias => i128(bias))
   if rng.below(3) == 0 {
     // Move one unit, by up to twice the aim in either direction.
     biases[order[rng.below(order.size)].unit] += mean_rate * aim * (rng.below(33) - 16) / 8
