@@ -50,6 +50,25 @@ test "one swap at a time frees a working unit for a position that the spare does
   expect plan(request).periods[1].layout == ["a", "b"]
 }
 
+test "a spare is brought in by way of an equally harsh position" {
+  units = [
+    unit("a", 900, fits: :only(["p", "q"])),
+    unit("b", 400, fits: :only(["q", "r"])),
+    unit("c", 100, fits: :only(["r"])),
+    unit("d", 600, fits: :only(["p"])),
+  ]
+
+  positions = [position("p", 1, "a"), position("q", 1, "b"), position("r", 1, "c")]
+  expect layouts(plan(daily(units, positions, 2, 3)).periods) == "dac dab dab"
+}
+
+test "one swap at a time rests a worn unit by way of an equally harsh position" {
+  units = [unit("a", 100, fits: :only(["p"])), unit("b", 999), unit("c", 500, fits: :only(["q"]))]
+  request = daily(units, [position("p", 1, "a"), position("q", 1, "b")], 1, 200)
+  expect layouts(plan(request).periods[..3]) == "ac bc bc"
+  expect plan(request).first_shortage() is none
+}
+
 test "directional tires stay on their own side" {
   var request = car(4, 4, 2)
   for at, edit tire in request.units {
