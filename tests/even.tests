@@ -156,3 +156,18 @@ test "with two swaps or more, no spare or trade that the service can afford woul
     }
   }
 }
+
+// This tries every layout, so it knows nothing of the kinds of move that the planner looks for.
+test "with two swaps or more, no affordable change to two positions would do better" {
+  var request = random_site(u64(each(0..600)), 4)
+  request.swaps_per_service = each(2, 3)
+  for (now, layout) in model.services(request) {
+    if has_shortage_to_work_on(now, layout) { continue }
+    for other in model.legal_layouts(now) {
+      changes = List.filled_by(layout.size, at => at).count(at => other[at] != layout[at])
+      if changes <= 2 and other.map(held => held is none) == layout.map(held => held is none) {
+        expect life_times_rate(now, other) <= life_times_rate(now, layout)
+      }
+    }
+  }
+}
