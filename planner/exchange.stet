@@ -53,7 +53,7 @@ fn best_move(service: Service) -> Move? {
 
     spare = service.best_spare(spares, position) else continue
     for other, rate in rates {
-      if rate > rates[position] {
+      if rate > rates[position] or not service.can_serve(spare, other) {
         keep_better(edit best, relaying(service, spare, position, other))
       }
     }
@@ -90,21 +90,22 @@ fn trading(service: Service, a: Int, b: Int) -> Move? {
   }
 }
 
-// Puts a spare in a gentle position, to free that position's unit for a harsher one.
+// Puts a spare in one position, to free that position's unit for a harsher one, or for one that the
+// spare can't serve itself.
 //
-// With one swap for each service, a fresh unit has no other way out of a gentle position, since
+// With one swap for each service, a fresh unit has no other way out of its position, since
 // replacing it with a more worn spare is a loss in itself. So then a relay may span two services.
-fn relaying(service: Service, spare: Int, gentle: Int, harsh: Int) -> Move? {
-  freed = try service.layout[gentle]
-  gain = service.gain(gentle, spare) + service.gain(harsh, freed)
+fn relaying(service: Service, spare: Int, from: Int, to: Int) -> Move? {
+  freed = try service.layout[from]
+  gain = service.gain(from, spare) + service.gain(to, freed)
   if gain < 0 { return none }
-  swaps = service.extra_swaps(gentle, spare) + service.extra_swaps(harsh, freed)
+  swaps = service.extra_swaps(from, spare) + service.extra_swaps(to, freed)
   may_span = service.site.allowance == 1 and service.swaps_left == 1
   if not is_worthwhile(gain, swaps, if may_span { 2 } else { service.swaps_left }) { return none }
-  if not service.can_serve(freed, harsh) { return none }
+  if not service.can_serve(freed, to) { return none }
   Move {
-    first: Placement { position: gentle, unit: spare },
-    second: Placement { position: harsh, unit: freed },
+    first: Placement { position: from, unit: spare },
+    second: Placement { position: to, unit: freed },
     gain,
     swaps,
   }
