@@ -5,7 +5,8 @@ SPEC.md doesn't settle these. Each has the answer that the package gives today.
 
 - **What is one swap?** Putting one unit into one position. So fitting a spare is one swap, and
   exchanging two working units is two. This is the stricter reading: a plan also stays within the
-  allowance if an exchange is meant to count as one.
+  allowance if an exchange is meant to count as one. But with one swap and no
+  spare, nothing is ever rotated.
 - **What if more units reach their limits than the allowance can replace?** Taking a unit out and
   leaving its position empty isn't a swap. Otherwise the allowance could force a unit past its limit.
 - **Which of two units with different limits is fresher?** The one with more life left (limit minus
@@ -17,6 +18,13 @@ SPEC.md doesn't settle these. Each has the answer that the package gives today.
   the dates on which units become too worn for the harshest positions that they fit. So with a
   lightly worn standby, pumps can still become unfit for duty together, above all if the gap is out
   of reach, and `smallest_gap` won't show it. The alternative is to put those dates first.
+- **May staggering bring the first shortage forward?** Yes, since it uses some units up early, and a
+  gap may come out wider than was asked for. Four tires that would all last 80 periods go short after
+  64 when they're spaced 8 apart. The alternative is a limit on how early the first may go.
+- **Does a unit that's already worn out count toward the gap?** Staggering ignores it, since it may
+  have been so for years, but `smallest_gap` dates it at the start. So two such units make that 0.
+  And a caller who plans again on the day that one wears out may get the next sooner than the gap.
+  The alternative is for the request to say when the last one wore out.
 - **Which positions go short?** The gentlest that can. A service fills as many positions as it can,
   then as many as it can of the harshest rate, then of the next, and only then evens or staggers the
   wear. So one harshest position comes before two others whose rates would add up to more.
@@ -46,4 +54,6 @@ SPEC.md doesn't settle these. Each has the answer that the package gives today.
 - Monthly services count from the start date, so January 31 is followed by February 28 and March 31.
   A rate is for one period, whatever the month's length.
 - Staggering makes the narrowest gap as wide as it can, up to the gap asked for, and then the next
-  narrowest. It ignores units that are worn out at the start.
+  narrowest.
+- With fewer swaps than positions, a rotation of three or more units may be missed, and one that takes
+  more swaps than a service has isn't spread over several just to even out the wear.

@@ -44,8 +44,9 @@ demo/main.stet plans a plant's pumps both ways, and prints each plan as a table.
 
 ## The request
 
-Each period begins with a service. Wear is a whole number from 0 to 10^15, in any measure. Check a
-number from outside with `Wear.of(n)`, since building a request with one that's out of range panics.
+Each period begins with a service. Wear is a whole number from 0 to 10^15, in any measure. Building
+a request with a number that's out of range panics, so check one from outside first. Use `Wear.of(n)`
+for wear, `Positive.of(n)` for an interval or a gap, and `Count.of(n)` for the others, which may be 0.
 
 | Field | Meaning |
 |-|-|
@@ -65,14 +66,14 @@ or if the plan would end after the year 9999.
 | `periods` | Each has its `start` and `end`, its service's `swaps` and `removals`, the `layout` that results, the names of empty positions in `shortages`, and each unit's `wear` at its end. `layout` and `wear` are in the order of the request's positions and units. |
 | `replacements` | Each unit that wears out during the plan, and the date. A unit is worn out when it can't serve another whole period in any wearing position that it fits. |
 | `first_shortage()` | The first date on which a position is empty. This can come before any replacement. |
-| `smallest_gap()` | The fewest periods between two replacements. |
+| `smallest_gap()` | The fewest periods between two replacements. Units that are worn out at the start count, so two of those make it 0. |
 
 The plan uses only the units that you gave it. When you buy one, add it and plan again.
 
 Both goals are best effort. Each service first fills as many positions as it can, then moves any
 shortages to the gentlest positions that it can. If it would take more swaps to do better, it makes
-a start for later services to finish. Otherwise it spends the swaps that are left on the goal. So a
-plan isn't always the best possible over its whole length.
+a start for later services to finish, unless that would empty a harsher position. Otherwise it spends
+the swaps that are left on the goal. So a plan isn't always the best possible over its whole length.
 
 A gap may be out of reach, so look at `smallest_gap()`. Once the replacements are spaced, staggering
 also tries to space the dates on which units become too worn for the harshest positions that they
@@ -121,7 +122,8 @@ search supplies, and `plan` panics if that fails.
 - That the positions left empty are the gentlest possible, under either goal. Random sites of up to
   24 positions are compared with a separate model, which is itself compared with every layout of
   small sites.
-- That a shortage which takes several services' swaps does end, on sites where nothing wears out.
+- That a plan with few swaps comes to fill as many positions as one with any number could, and with
+  two rates the harshest ones too. This is tested on sites where nothing wears out.
 - For even wear with a swap for each position, that no layout which serves the same rates gives
   fresher units harsher positions. This is compared with every layout of small sites.
 - How even the wear is with fewer swaps, and how well replacements are spaced.
