@@ -1,4 +1,4 @@
-import rotation { Fit, Period, Position, Request, Unit }
+import rotation { Fit, Period, Position, Request, Stagger, Unit }
 import time { Date }
 
 pub fn unit(name: Str, limit: Int, wear: Int = 0, take fits: Fit = :anywhere) -> Unit {
@@ -36,4 +36,24 @@ pub fn car(tires: Int, swaps: Int, periods: Int) -> Request {
   ]
 
   daily(names[..tires].map(name => unit(name, 600)), positions, swaps, periods)
+}
+
+// README.md's car, and then two tires that are already at their limits.
+pub fn car_with_scrap() -> Request {
+  good = ["A", "B", "C", "D", "E"].map(name => unit(name, 60_000))
+  scrap = ["X", "Y"].map(name => unit(name, 60_000, wear: 60_000))
+  Request {
+    units: good + scrap,
+    positions: [
+      position("front left", 4000, "A"),
+      position("front right", 4000, "B"),
+      position("rear left", 2000, "C"),
+      position("rear right", 2000, "D"),
+    ],
+    swaps_per_service: 4,
+    start: Date { year: 2027, month: 2, day: 1 },
+    interval: :months(3),
+    periods: 40,
+    goal: :staggered(Stagger { gap: 2 }),
+  }
 }
