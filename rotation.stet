@@ -55,6 +55,9 @@ pub fn plan(request: Request) -> Plan fails Problem {
   }
 
   claim if succeeds { rules.retires_when_due(result.periods, result.replacements) }
+  claim if succeeds {
+    rules.is_smallest_gap(request.start, result.periods, result.replacements, result.smallest_gap())
+  }
 
   // The search ends, and its layouts pass the ledger's checks.
   claim terminates

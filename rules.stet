@@ -246,6 +246,38 @@ pub spec fn are_listed_once(replacements: [Replacement]) -> Bool {
   replacements.all_distinct(replacement => replacement.unit)
 }
 
+// Whether `gap` is the fewest periods between any two of the listed dates that come after `start`,
+// or none if there aren't two.
+pub spec fn is_smallest_gap(
+  start: Date,
+  periods: [Period],
+  listed: [Replacement],
+  gap: Int?,
+) -> Bool {
+  (every a in 0..listed.size {
+    every b in 0..a {
+      if listed[a].date > start and listed[b].date > start {
+        gap is some(least) and least <= periods_apart(periods, listed[a].date, listed[b].date)
+      }
+    }
+  })
+    and (gap is none or any a in 0..listed.size {
+      any b in 0..a {
+        listed[a].date > start
+          and listed[b].date > start
+          and gap == periods_apart(periods, listed[a].date, listed[b].date)
+      }
+    })
+}
+
+pub spec fn periods_apart(periods: [Period], a: Date, b: Date) -> Int {
+  (periods_until(periods, a) - periods_until(periods, b)).abs()
+}
+
+pub spec fn periods_until(periods: [Period], date: Date) -> Int {
+  periods.count(period => period.end <= date)
+}
+
 // Whether no unit is in a position in a period that it begins worn out.
 pub spec fn uses_nothing_worn_out(request: Request, periods: [Period]) -> Bool {
   every at, period in periods {
