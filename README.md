@@ -66,7 +66,7 @@ or if the plan would end after the year 9999.
 | `periods` | Each has its `start` and `end`, its service's `swaps` and `removals`, the `layout` that results, the names of empty positions in `shortages`, and each unit's `wear` at its end. `layout` and `wear` are in the order of the request's positions and units. |
 | `replacements` | Each unit that wears out during the plan, and the date. A unit is worn out when it can't serve another whole period in any wearing position that it fits. |
 | `first_shortage()` | The first date on which a position is empty. This can come before any replacement. |
-| `smallest_gap()` | The fewest periods between two replacements. Units that are worn out at the start count, so two of those make it 0. |
+| `smallest_gap()` | The fewest periods between two replacements, or none if there aren't two. A date on the plan's start doesn't count. |
 
 The plan uses only the units that you gave it. When you buy one, add it and plan again.
 
@@ -98,6 +98,7 @@ For every plan that's returned:
 - The replacements are the units that are worn out at the start or at the end of some period, each
   with the first such date. They come earliest first, and no unit is listed twice.
 - `first_shortage` is the start of the first period that has one.
+- `smallest_gap` is the fewest periods between any two replacements after the start.
 
 It's also proved that `plan` refuses a request just when it has a naming problem or would end after
 the year 9999, and that it never loops forever. That sets no limit on how long it takes, and doesn't
@@ -127,4 +128,4 @@ search supplies, and `plan` panics if that fails.
 - For even wear with a swap for each position, that no layout which serves the same rates gives
   fresher units harsher positions. This is compared with every layout of small sites.
 - How even the wear is with fewer swaps, and how well replacements are spaced.
-- Which naming problem is reported, the order of replacements on one date, and `smallest_gap`.
+- Which naming problem is reported, and the order of replacements on one date.

@@ -1,7 +1,8 @@
 // Works out the dates of a plan's services.
 
 import time { Date }
-import ./inputs { Count, Interval, Problem }
+import ./inputs { Count, Interval, Problem, Request }
+import ./outputs { Period }
 import ./rules
 
 // Returns the first day of each period, and then the day after the last period.
@@ -45,4 +46,15 @@ pub proof fn dates_rise(
   require rules.is_service_date(start, interval, a, date_a)
   require rules.is_service_date(start, interval, b, date_b)
   claim (date_a <= date_b) == (a <= b)
+}
+
+pub proof fn ends_rise(request: Request, periods: [Period]) {
+  require rules.follows_calendar(request, periods)
+  claim rules.are_in_order(periods)
+
+  prove every a in 0..periods.size {
+    every b in 0..a { periods[b].end <= periods[a].end }
+  } by {
+    dates_rise(request.start, request.interval, b + 1, periods[b].end, a + 1, periods[a].end)
+  }
 }

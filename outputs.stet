@@ -1,6 +1,7 @@
 // What the planner returns.
 
 import time { Date }
+import ./gaps
 import ./inputs { Wear }
 
 // Put `unit` into `position`. `replaces` is the unit that was there when the service began, which
@@ -48,9 +49,6 @@ pub fn Plan.first_shortage(self) -> Date? {
   @periods.first_where(period => not period.shortages.is_empty())?.start
 }
 
-// The fewest periods between two replacements, or none if there aren't two. A staggered plan may
-// fall short of the gap that was asked for, and this says what it reached.
-pub fn Plan.smallest_gap(self) -> Int? {
-  elapsed = @replacements.map(due => @periods.partition_point(period => period.end <= due.date))
-  List.filled_by(max(elapsed.size - 1, 0), at => elapsed[at + 1] - elapsed[at]).min()
-}
+// The fewest periods between two replacements after the start, or none if there aren't two. A
+// staggered plan may fall short of the gap that was asked for, and this says what it reached.
+pub fn Plan.smallest_gap(self) -> Int? { gaps.smallest(@periods, @replacements) }

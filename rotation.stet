@@ -76,5 +76,6 @@ pub fn plan(request: Request) -> Plan fails Problem {
 
   due = replacements.due(request, periods)
   proof replacements.none_is_used_once_due(request, periods, due)
+  proof calendar.ends_rise(request, periods)
   Plan { periods, replacements: due }
 }

@@ -75,6 +75,12 @@ pub spec fn follows_calendar(request: Request, periods: [Period]) -> Bool {
   }
 }
 
+pub spec fn are_in_order(periods: [Period]) -> Bool {
+  every a in 0..periods.size {
+    every b in 0..a { periods[b].end <= periods[a].end }
+  }
+}
+
 pub spec fn has_no_unit_twice(layout: [Text?]) -> Bool {
   every a in 0..layout.size {
     every b in 0..a { layout[a] is none or layout[a] != layout[b] }

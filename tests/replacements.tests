@@ -62,11 +62,13 @@ test "each unit is due once, at the first service that finds it worn out" {
   expect plan(request).replacements == expected
 }
 
-test "with a service each day, the smallest gap is the fewest days between any two replacements" {
-  planned = plan(random_site(u64(each(0..300)), 4))
+test "with a service each day, the smallest gap is the fewest days between two after the start" {
+  request = random_site(u64(each(0..300)), 4)
+  planned = plan(request)
   var gaps = List<Int>()
   for at, later in planned.replacements {
     for earlier in planned.replacements[..at] {
+      if earlier.date == request.start { continue }
       gaps.push(later.date.day_number() - earlier.date.day_number())
     }
   }

@@ -15,7 +15,7 @@ test "the smallest gap is counted in periods" {
   var request = daily(units, [position("p", 1, "b"), position("q", 1, "c")], 0, 7)
   request.interval = :months(3)
   expect plan(request).smallest_gap() == 2
-  expect plan(Request { ..request, periods: 6 }).smallest_gap() == 5
+  expect plan(Request { ..request, periods: 6 }).smallest_gap() is none
   expect plan(Request { ..request, periods: 4 }).smallest_gap() is none
 }
 
@@ -172,11 +172,6 @@ test "staggering never leaves a position empty that could be filled" {
 
 test "staggering never brings replacements closer, within the gap, than an even plan does" {
   request = Request { ..model.random_request(u64(each(0..300))), periods: 200 }
-  expect gap_ahead(request, staggered(request, 3)) >= min(gap_ahead(request, plan(request)), 3)
-}
-
-// Leaves out the units that were worn out at the start, since no plan can move their dates.
-fn gap_ahead(request: Request, take planned: Plan) -> Int {
-  planned.replacements.retain(replacement => replacement.date > request.start)
-  planned.smallest_gap() else Int.max_value()
+  even_gap = plan(request).smallest_gap() else 3
+  expect (staggered(request, 3).smallest_gap() else 3) >= min(even_gap, 3)
 }
