@@ -65,8 +65,10 @@ or if the plan would end after the year 9999.
 |-|-|
 | `periods` | Each has its `start` and `end`, its service's `swaps` and `removals`, the `layout` that results, the names of empty positions in `shortages`, and each unit's `wear` at its end. `layout` and `wear` are in the order of the request's positions and units. |
 | `replacements` | Each unit that wears out during the plan, and the date. A unit is worn out when it can't serve another whole period in any wearing position that it fits. |
+| `step_downs` | Each unit that steps down, and the date. That's when it can't serve another whole period in the harshest position that it fits. It still serves in gentler ones. Both lists come earliest first, with ties in the order of your units. |
 | `first_shortage()` | The first date on which a position is empty. This can come before any replacement. |
 | `smallest_gap()` | The fewest periods between two replacements, or none if there aren't two. A date on the plan's start doesn't count. |
+| `smallest_step_down_gap()` | The same for step-downs. |
 
 The plan uses only the units that you gave it. When you buy one, add it and plan again.
 
@@ -97,8 +99,11 @@ For every plan that's returned:
   begins, n intervals after `start`. This takes the standard library's calendar as given.
 - The replacements are the units that are worn out at the start or at the end of some period, each
   with the first such date. They come earliest first, and no unit is listed twice.
+- The same goes for the step-downs. Each unit that needs replacing is among them, on that date or an
+  earlier one.
 - `first_shortage` is the start of the first period that has one.
-- `smallest_gap` is the fewest periods between any two replacements after the start.
+- `smallest_gap` is the fewest periods between any two replacements after the start, and
+  `smallest_step_down_gap` is the same for step-downs. Each is none just when there aren't two.
 
 It's also proved that `plan` refuses a request just when it has a naming problem or would end after
 the year 9999, and that it never loops forever. That sets no limit on how long it takes, and doesn't
@@ -128,4 +133,4 @@ search supplies, and `plan` panics if that fails.
 - For even wear with a swap for each position, that no layout which serves the same rates gives
   fresher units harsher positions. This is compared with every layout of small sites.
 - How even the wear is with fewer swaps, and how well replacements are spaced.
-- Which naming problem is reported, and the order of replacements on one date.
+- Which naming problem is reported, and the order of units that are listed on one date.

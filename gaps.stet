@@ -1,12 +1,12 @@
 // Measures how close together a plan's dates come.
 
 import time { Date }
-import ./outputs { Period, Replacement }
+import ./outputs { Milestone, Period }
 import ./rules
 
 // Returns the fewest periods between two of the listed dates, or none if there aren't two. It
 // leaves out those on the plan's start, since such a unit may have been that way for years.
-pub fn smallest(periods: [Period], listed: [Replacement]) -> Int? {
+pub fn smallest(periods: [Period], listed: [Milestone]) -> Int? {
   claim if periods.first() is some(first) {
     if rules.are_in_order(periods) and rules.are_earliest_first(listed) {
       rules.is_smallest_gap(first.start, periods, listed, result)

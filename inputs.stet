@@ -28,6 +28,10 @@ pub type Interval = days(Positive) | months(Positive)
 // Whether to keep the units' remaining lives level, or to have them wear out at different times.
 pub type Goal = even | staggered(Stagger)
 
+// A unit needs replacing once it can't serve another period in any position that wears it. It steps
+// down once it can't in the harshest position that it fits, though it may serve on in gentler ones.
+pub type DateKind = replacements | step_downs
+
 pub data Stagger {
   // The number of periods wanted between one unit wearing out and the next.
   gap: Positive,
@@ -91,6 +95,18 @@ pub fn Unit.least_useful_life(self, positions: [Position]) -> Wear {
   }
 
   least else 0
+}
+
+// A unit with less life than this has stepped down. It's 0 for one that fits no position.
+pub fn Unit.harshest_rate(self, positions: [Position]) -> Wear {
+  claim rules.is_harshest_rate(positions, self, result)
+
+  var harshest: Wear = 0
+  for position in positions {
+    if position.rate > harshest and @fits_in(position) { harshest = position.rate }
+  }
+
+  harshest
 }
 
 // Fails unless each name means one thing, and each unit starts in at most one position.

@@ -26,13 +26,15 @@ pub data Period {
   wear: List<Wear>,
 }
 
-// On `date`, `unit` is worn out: it can't serve another period in any position that wears it.
-pub data Replacement { unit: Text, date: Date }
+// The first date on which a unit needs replacing, or on which it has stepped down.
+pub data Milestone { unit: Text, date: Date }
 
 pub data Plan {
   periods: List<Period>,
   // The units that are worn out by the end of the last period, earliest first.
-  replacements: List<Replacement>,
+  replacements: List<Milestone>,
+  // The units that are too worn by then for the harshest positions that they fit, earliest first.
+  step_downs: List<Milestone>,
 }
 
 // The first day on which a position is empty. It may come before any unit is worn out, if those
@@ -52,3 +54,6 @@ pub fn Plan.first_shortage(self) -> Date? {
 // The fewest periods between two replacements after the start, or none if there aren't two. A
 // staggered plan may fall short of the gap that was asked for, and this says what it reached.
 pub fn Plan.smallest_gap(self) -> Int? { gaps.smallest(@periods, @replacements) }
+
+// The same for step-downs. With a lightly worn standby, this can be far less than `smallest_gap`.
+pub fn Plan.smallest_step_down_gap(self) -> Int? { gaps.smallest(@periods, @step_downs) }

@@ -6,9 +6,9 @@ pub module
 import ./calendar
 import ./inputs
 import ./ledger
+import ./milestones
 import ./outputs
 import ./planner/schedule
-import ./replacements
 import ./rules
 import ./shortages
 
@@ -28,10 +28,11 @@ pub type Plan = outputs.Plan
 pub type Period = outputs.Period
 pub type Swap = outputs.Swap
 pub type Removal = outputs.Removal
-pub type Replacement = outputs.Replacement
+pub type Replacement = outputs.Milestone
+pub type StepDown = outputs.Milestone
 
-// Returns the work for each service, the wear that follows and when each unit wears out. Running
-// out of units isn't a failure: the plan reports it as shortages.
+// Returns the work for each service, the wear that follows and when each unit steps down and wears
+// out. Running out of units isn't a failure: the plan reports it as shortages.
 pub fn plan(request: Request) -> Plan fails Problem {
   claim if rules.is_well_named(request.units, request.positions) {
     if rules.ends_in_time(request.start, request.interval, request.periods) {
@@ -49,14 +50,33 @@ pub fn plan(request: Request) -> Plan fails Problem {
   claim if succeeds { rules.are_as_full_as_possible(request, result.periods) }
   claim if succeeds { rules.projects_exactly(request, result.periods) }
   claim if succeeds {
-    rules.lists_replacements(request, result.periods, result.replacements)
+    rules.lists_dates(:replacements, request, result.periods, result.replacements)
       and rules.are_earliest_first(result.replacements)
       and rules.are_listed_once(result.replacements)
+  }
+
+  claim if succeeds {
+    rules.lists_dates(:step_downs, request, result.periods, result.step_downs)
+      and rules.are_earliest_first(result.step_downs)
+      and rules.are_listed_once(result.step_downs)
+  }
+
+  claim if succeeds {
+    rules.step_down_first(result.step_downs, result.replacements)
   }
 
   claim if succeeds { rules.retires_when_due(result.periods, result.replacements) }
   claim if succeeds {
     rules.is_smallest_gap(request.start, result.periods, result.replacements, result.smallest_gap())
+  }
+
+  claim if succeeds {
+    rules.is_smallest_gap(
+      request.start,
+      result.periods,
+      result.step_downs,
+      result.smallest_step_down_gap(),
+    )
   }
 
   // The search ends, and its layouts pass the ledger's checks.
@@ -74,8 +94,10 @@ pub fn plan(request: Request) -> Plan fails Problem {
     panic("the planner couldn't show that a shortage was unavoidable")
   }
 
-  due = replacements.due(request, periods)
-  proof replacements.none_is_used_once_due(request, periods, due)
+  replacements = milestones.due(:replacements, request, periods)
+  step_downs = milestones.due(:step_downs, request, periods)
+  proof milestones.none_is_used_once_due(request, periods, replacements)
+  proof milestones.each_steps_down_first(request, periods, step_downs, replacements)
   proof calendar.ends_rise(request, periods)
-  Plan { periods, replacements: due }
+  Plan { periods, replacements, step_downs }
 }

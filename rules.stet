@@ -2,8 +2,8 @@
 // judges.
 
 import time { Date }
-import ./inputs { Interval, Position, Request, Unit, Wear }
-import ./outputs { Period, Removal, Replacement, Swap }
+import ./inputs { DateKind, Interval, Position, Request, Unit, Wear }
+import ./outputs { Milestone, Period, Removal, Swap }
 
 // Whether each name means one thing, and no unit starts in two positions.
 pub spec fn is_well_named(units: [Unit], positions: [Position]) -> Bool {
@@ -211,45 +211,80 @@ pub spec fn wears(position: Position, unit: Unit) -> Bool {
   position.rate > 0 and is_allowed(unit, position)
 }
 
-// Whether `date` is the first on which the unit at `index` is worn out, among the plan's start and
-// the ends of its periods.
-pub spec fn wears_out_on(request: Request, periods: [Period], index: Int, date: Date) -> Bool {
+// Whether a unit with this wear is past its limit, or would pass it in some position that it fits.
+pub spec fn has_stepped_down(positions: [Position], unit: Unit, wear: Int) -> Bool {
+  wear > unit.limit or any position in positions {
+    is_allowed(unit, position) and wear + position.rate > unit.limit
+  }
+}
+
+// Whether `rate` is the highest among the positions that a unit fits, or 0 if it fits none.
+pub spec fn is_harshest_rate(positions: [Position], unit: Unit, rate: Int) -> Bool {
+  (every position in positions {
+    if is_allowed(unit, position) { position.rate <= rate }
+  })
+    and (rate == 0
+      or any position in positions { is_allowed(unit, position) and position.rate == rate })
+}
+
+pub spec fn is_due(kind: DateKind, positions: [Position], unit: Unit, wear: Int) -> Bool {
+  match kind {
+    :replacements => is_worn_out(positions, unit, wear)
+    :step_downs => has_stepped_down(positions, unit, wear)
+  }
+}
+
+// Whether `date` is the first on which the unit at `index` is due, among the plan's start and the
+// ends of its periods.
+pub spec fn falls_due_on(
+  kind: DateKind,
+  request: Request,
+  periods: [Period],
+  index: Int,
+  date: Date,
+) -> Bool {
   unit = request.units.get(index) else return false
-  if is_worn_out(request.positions, unit, unit.wear) { return date == request.start }
+  if is_due(kind, request.positions, unit, unit.wear) { return date == request.start }
   first = periods.find_where(
-    period => is_worn_out(request.positions, unit, period.wear.get(index) else 0)
+    period => is_due(kind, request.positions, unit, period.wear.get(index) else 0)
   )
   first is some(at) and date == periods[at].end
 }
 
-// Whether the replacements are the units that wear out, each with its date.
-pub spec fn lists_replacements(
+// Whether the listed units are just those that fall due, each with its date.
+pub spec fn lists_dates(
+  kind: DateKind,
   request: Request,
   periods: [Period],
-  replacements: [Replacement],
+  listed: [Milestone],
 ) -> Bool {
   (every index, unit in request.units {
     every date: Date {
-      if wears_out_on(request, periods, index, date) {
-        replacements.has(Replacement { unit: unit.name, date })
+      if falls_due_on(kind, request, periods, index, date) {
+        listed.has(Milestone { unit: unit.name, date })
       }
     }
   })
-    and every replacement in replacements {
+    and every due in listed {
       any index, unit in request.units {
-        unit.name == replacement.unit and wears_out_on(request, periods, index, replacement.date)
+        unit.name == due.unit and falls_due_on(kind, request, periods, index, due.date)
       }
     }
 }
 
-pub spec fn are_earliest_first(replacements: [Replacement]) -> Bool {
-  every a in 0..replacements.size {
-    every b in 0..a { replacements[b].date <= replacements[a].date }
+pub spec fn are_earliest_first(listed: [Milestone]) -> Bool {
+  every a in 0..listed.size {
+    every b in 0..a { listed[b].date <= listed[a].date }
   }
 }
 
-pub spec fn are_listed_once(replacements: [Replacement]) -> Bool {
-  replacements.all_distinct(replacement => replacement.unit)
+pub spec fn are_listed_once(listed: [Milestone]) -> Bool { listed.all_distinct(due => due.unit) }
+
+// Whether each unit that needs replacing is listed as stepping down, on that date or before it.
+pub spec fn step_down_first(step_downs: [Milestone], replacements: [Milestone]) -> Bool {
+  every due in replacements {
+    any step_down in step_downs { step_down.unit == due.unit and step_down.date <= due.date }
+  }
 }
 
 // Whether `gap` is the fewest periods between any two of the listed dates that come after `start`,
@@ -257,7 +292,7 @@ pub spec fn are_listed_once(replacements: [Replacement]) -> Bool {
 pub spec fn is_smallest_gap(
   start: Date,
   periods: [Period],
-  listed: [Replacement],
+  listed: [Milestone],
   gap: Int?,
 ) -> Bool {
   (every a in 0..listed.size {
@@ -296,7 +331,7 @@ pub spec fn uses_nothing_worn_out(request: Request, periods: [Period]) -> Bool {
 }
 
 // Whether no unit is in a position on its replacement date, or on any day after it.
-pub spec fn retires_when_due(periods: [Period], replacements: [Replacement]) -> Bool {
+pub spec fn retires_when_due(periods: [Period], replacements: [Milestone]) -> Bool {
   every due in replacements {
     every period in periods {
       if period.layout.has(due.unit) { period.end <= due.date }

@@ -38,10 +38,7 @@ pub fn Site.new(request: Request) -> Site {
     harshest_first,
     fits,
     least_life: request.units.map(unit => unit.least_useful_life(request.positions)),
-    harshest_rate: fits.map(row => {
-      harshest = harshest_first.first_where(at => row[at]) else return 0
-      rates[harshest]
-    }),
+    harshest_rate: request.units.map(unit => unit.harshest_rate(request.positions)),
     allowance: request.swaps_per_service,
   }
 }

@@ -1,4 +1,4 @@
-import rotation { Fit, Period, Position, Request, Stagger, Unit }
+import rotation { Fit, Period, Position, Replacement, Request, Stagger, Unit }
 import time { Date }
 
 pub fn unit(name: Str, limit: Int, wear: Int = 0, take fits: Fit = :anywhere) -> Unit {
@@ -23,6 +23,11 @@ pub fn daily(
 // Writes each period's layout as a word, with "-" for an empty position, as in "ab b-".
 pub fn layouts(periods: [Period]) -> Text {
   periods.map(period => period.layout.map(held => held else "-").join("")).join(" ")
+}
+
+// Writes replacements or step-downs, as in "b 2027-01-02, a 2027-01-04".
+pub fn dates(listed: [Replacement]) -> Text {
+  listed.map(due => "{due.unit} {due.date}").join(", ")
 }
 
 // A front-wheel-drive car with new tires. Any beyond the fourth are spares.
@@ -56,4 +61,11 @@ pub fn car_with_scrap() -> Request {
     periods: 40,
     goal: :staggered(Stagger { gap: 2 }),
   }
+}
+
+// Three new pumps, with A on duty and the others in lightly worn standbys. A period is a month.
+pub fn duty_and_standbys(periods: Int, stagger: Stagger) -> Request {
+  units = ["A", "B", "C"].map(name => unit(name, 20_000))
+  positions = [position("duty", 500, "A"), position("p", 2, "B"), position("q", 2, "C")]
+  Request { ..daily(units, positions, 2, periods), interval: :months(1), goal: :staggered(stagger) }
 }

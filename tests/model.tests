@@ -57,6 +57,16 @@ pub fn is_worn_out(request: Request, unit: Unit) -> Bool {
     or (not wearing.is_empty() and not wearing.any(position => has_life_for(unit, position)))
 }
 
+pub fn has_stepped_down(request: Request, unit: Unit) -> Bool {
+  fitting = request.positions.filter(position => if unit.fits is :only(names) {
+    names.has(position.name)
+  } else {
+    true
+  })
+
+  unit.wear + (fitting.map(position => position.rate).max() else 0) > unit.limit
+}
+
 // Every layout that the first service of a request may choose.
 pub fn legal_layouts(request: Request) -> List<List<Text?>> {
   usable = request.units.filter(unit => not is_worn_out(request, unit))

@@ -1,11 +1,9 @@
 import rotation { Plan, Replacement, plan }
-import ./helpers { daily, layouts, position, unit }
+import ./helpers { daily, dates, layouts, position, unit }
 import ./model
 import ./sites { random_site }
 
-fn due(planned: Plan) -> Text {
-  planned.replacements.map(replacement => "{replacement.unit} {replacement.date}").join(", ")
-}
+fn due(planned: Plan) -> Text { dates(planned.replacements) }
 
 test "replacements come earliest first, up to the day after the last period" {
   units = [unit("a", 12), unit("b", 2), unit("c", 99)]
@@ -60,18 +58,4 @@ test "each unit is due once, at the first service that finds it worn out" {
   }
 
   expect plan(request).replacements == expected
-}
-
-test "with a service each day, the smallest gap is the fewest days between two after the start" {
-  request = random_site(u64(each(0..300)), 4)
-  planned = plan(request)
-  var gaps = List<Int>()
-  for at, later in planned.replacements {
-    for earlier in planned.replacements[..at] {
-      if earlier.date == request.start { continue }
-      gaps.push(later.date.day_number() - earlier.date.day_number())
-    }
-  }
-
-  expect planned.smallest_gap() == gaps.min()
 }

@@ -10,15 +10,6 @@ fn is_spaced(planned: Plan, units: Int, gap: Int) -> Bool {
   planned.replacements.size == units and planned.smallest_gap() is some(least) and least >= gap
 }
 
-test "the smallest gap is counted in periods" {
-  units = [unit("a", 0), unit("b", 5), unit("c", 7)]
-  var request = daily(units, [position("p", 1, "b"), position("q", 1, "c")], 0, 7)
-  request.interval = :months(3)
-  expect plan(request).smallest_gap() == 2
-  expect plan(Request { ..request, periods: 6 }).smallest_gap() is none
-  expect plan(Request { ..request, periods: 4 }).smallest_gap() is none
-}
-
 test "tires that would wear out together are spaced apart" {
   tires = each(4, 5, 6)
   request = car(tires, each(2, 4), 200)

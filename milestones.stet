@@ -1,52 +1,73 @@
-// Reads the dates on which units wear out from a plan's projected wear.
+// Reads the dates on which units step down or wear out from a plan's projected wear.
 
 import time { Date }
 import ./calendar
-import ./inputs { Request, Unit }
-import ./outputs { Period, Replacement }
+import ./inputs { DateKind, Request, Unit }
+import ./outputs { Milestone, Period }
 import ./rules
 
 // Returns them earliest first, and in the request's order on the same date.
-pub fn due(request: Request, periods: [Period]) -> List<Replacement> {
+pub fn due(kind: DateKind, request: Request, periods: [Period]) -> List<Milestone> {
   require every period in periods { period.wear.size == request.units.size }
-  claim rules.lists_replacements(request, periods, result)
+  claim rules.lists_dates(kind, request, periods, result)
   claim rules.are_earliest_first(result)
   claim if rules.are_units_distinct(request.units) { rules.are_listed_once(result) }
 
-  var replacements = List<Replacement>()
+  var listed = List<Milestone>()
   for index, unit in request.units {
-    if worn_out_on(request, periods, index) is some(date) {
-      replacements.push(Replacement { unit: unit.name, date })
+    if due_on(kind, request, periods, index) is some(date) {
+      listed.push(Milestone { unit: unit.name, date })
     }
   }
 
-  replacements.sorted_by(replacement => replacement.date)
+  listed.sorted_by(milestone => milestone.date)
 }
 
-fn worn_out_on(request: Request, periods: [Period], index: Size) -> Date? {
+fn due_on(kind: DateKind, request: Request, periods: [Period], index: Size) -> Date? {
   require index < request.units.size
   require every period in periods { period.wear.size == request.units.size }
   claim every date: Date {
-    (result == date) == rules.wears_out_on(request, periods, index, date)
+    (result == date) == rules.falls_due_on(kind, request, periods, index, date)
   }
 
   unit = request.units[index]
-  most_useful_wear = unit.limit - unit.least_useful_life(request.positions)
-  if unit.wear > most_useful_wear { return request.start }
-  periods.first_where(period => period.wear[index] > most_useful_wear)?.end
+  life_needed = match kind {
+    :replacements => unit.least_useful_life(request.positions)
+    :step_downs => unit.harshest_rate(request.positions)
+  }
+
+  most_wear = unit.limit - life_needed
+  if unit.wear > most_wear { return request.start }
+  periods.first_where(period => period.wear[index] > most_wear)?.end
+}
+
+// A unit that's worn out has stepped down, so the first date of that can't be later.
+pub proof fn each_steps_down_first(
+  request: Request,
+  periods: [Period],
+  step_downs: [Milestone],
+  replacements: [Milestone],
+) {
+  require rules.follows_calendar(request, periods)
+  require rules.lists_dates(:step_downs, request, periods, step_downs)
+  require rules.lists_dates(:replacements, request, periods, replacements)
+  claim rules.step_down_first(step_downs, replacements)
+
+  calendar.ends_rise(request, periods)
 }
 
 // Wear never falls and dates only rise, so a unit that's due is worn out in every later period.
-pub proof fn none_is_used_once_due(request: Request, periods: [Period], listed: [Replacement]) {
+pub proof fn none_is_used_once_due(request: Request, periods: [Period], listed: [Milestone]) {
   require rules.follows_calendar(request, periods), rules.projects_exactly(request, periods)
   require rules.uses_nothing_worn_out(request, periods)
-  require rules.lists_replacements(request, periods, listed)
+  require rules.lists_dates(:replacements, request, periods, listed)
   claim rules.retires_when_due(periods, listed)
 
   prove every at, period in periods {
     every index, unit in request.units {
       every date: Date {
-        if period.layout.has(unit.name) and rules.wears_out_on(request, periods, index, date) {
+        if period.layout.has(unit.name)
+            and rules.falls_due_on(:replacements, request, periods, index, date) {
           period.end <= date
         }
       }
@@ -67,7 +88,7 @@ proof fn serves_before_wearing_out(
   require rules.follows_calendar(request, periods), rules.projects_exactly(request, periods)
   require rules.uses_nothing_worn_out(request, periods)
   require periods[at].layout.has(request.units[index].name)
-  require rules.wears_out_on(request, periods, index, date)
+  require rules.falls_due_on(:replacements, request, periods, index, date)
   claim periods[at].end <= date
 
   unit = request.units[index]
