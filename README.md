@@ -54,7 +54,7 @@ for wear, `Positive.of(n)` for an interval or a gap, and `Count.of(n)` for the o
 | `positions` | Each has a `name`, the `rate` of wear for one period, and the unit that it `holds` now, if any. The other units are spares, which don't wear. |
 | `swaps_per_service` | How many units may be put into a position. **Fitting a spare is one swap, and exchanging two working units is two.** Taking a unit out is free. |
 | `start`, `interval`, `periods` | The first service's date, `:days(n)` or `:months(n)` between services, and how many periods to plan. |
-| `goal` | `:even` sends the units with the most life left to the harshest positions. `:staggered(Stagger { gap })` aims for at least `gap` periods between one unit wearing out and the next. |
+| `goal` | `:even` sends the units with the most life left to the harshest positions. `:staggered(Stagger { gap })` aims for at least `gap` periods between one unit wearing out and the next. With `first: :step_downs`, it spaces the step-downs first. |
 
 `plan` fails with a `Problem` if a name is repeated or unknown, if two positions hold the same unit,
 or if the plan would end after the year 9999.

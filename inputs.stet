@@ -33,13 +33,15 @@ pub type Goal = even | staggered(Stagger)
 pub type DateKind = replacements | step_downs
 
 pub data Stagger {
-  // The number of periods wanted between one unit wearing out and the next.
+  // The number of periods wanted between one unit's date and the next.
   gap: Positive,
-  // How many periods past the plan's end to look for units that would wear out too close together.
+  // How many periods past the plan's end to look for dates that would be too close together.
   look_ahead: Count = 1000,
   // The most alternatives to try. Each costs about as much as a plan that includes the look-ahead.
   // Left out, it's from 200 for a large site up to 2,000 for a small one.
   tries: Count? = none,
+  // Which dates to space first. The others are spaced as far as that allows.
+  first: DateKind = :replacements,
 }
 
 // Each period begins with a service, and the first is on `start`. A swap puts one unit into one

@@ -19,6 +19,7 @@ pub type Fit = inputs.Fit
 pub type Interval = inputs.Interval
 pub type Goal = inputs.Goal
 pub type Stagger = inputs.Stagger
+pub type DateKind = inputs.DateKind
 pub type Wear = inputs.Wear
 pub type Count = inputs.Count
 pub type Positive = inputs.Positive

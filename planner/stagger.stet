@@ -1,4 +1,4 @@
-// Searches for biases that make the units wear out at different times.
+// Searches for biases that make the units wear out, and step down, at different times.
 //
 // What a bias does to a unit's date depends on the rates, the rules, the allowance and all the
 // other units. So each set of biases is judged by running the plan ahead. The first trial has no
@@ -27,41 +27,40 @@ data Spacing {
 
 data Trial {
   biases: List<Int>,
-  // When the units wear out.
-  retirements: Spacing,
-  // When they can no longer serve in the harshest positions that they fit. Units can do that
-  // together and still retire far apart, if they then queue for a much gentler position.
-  step_downs: Spacing,
+  // The kind of date that the caller put first, and then the other. Units can step down together
+  // and still wear out far apart, if they then queue for a much gentler position.
+  first: Spacing,
+  second: Spacing,
 }
 
 pub fn choose_biases(site: Site, state: State, stagger: Stagger, periods: Int) -> List<Int> {
   // The seed is fixed, so that the same request always gets the same plan.
   var rng = random.new(1)
   horizon = periods + min(stagger.look_ahead, Int.max_value() - periods)
-  var best = run_trial(site, state, List.filled(state.lives.size, 0), stagger.gap, horizon)
+  var best = run_trial(site, state, List.filled(state.lives.size, 0), stagger, horizon)
   var current = best
-  last_retirement = best.retirements.expiries.last()?.period else 0
-  steps = staircase_steps(site, state.lives, min(stagger.gap, last_retirement))
+  last_expiry = best.first.expiries.last()?.period else 0
+  steps = staircase_steps(site, state.lives, min(stagger.gap, last_expiry))
   for attempt in 0..(stagger.tries else default_tries(site)) {
-    if best.retirements.reaches(stagger.gap) and best.step_downs.reaches(stagger.gap) { break }
+    if best.first.reaches(stagger.gap) and best.second.reaches(stagger.gap) { break }
 
-    // The step-downs wait their turn, since they'd break the ties that the search depends on.
-    is_retired_apart = current.retirements.reaches(stagger.gap)
+    // The second dates wait their turn, since they'd break the ties that the search depends on.
+    is_first_apart = current.first.reaches(stagger.gap)
     proposal = if attempt < steps.size {
       staircase(state.lives, steps[attempt])
     } else {
-      narrow = if is_retired_apart { current.step_downs } else { current.retirements }
+      narrow = if is_first_apart { current.second } else { current.first }
       vary(site, current.biases, narrow, stagger.gap, edit rng)
     }
 
-    trial = run_trial(site, state, normalized(proposal), stagger.gap, horizon)
+    trial = run_trial(site, state, normalized(proposal), stagger, horizon)
     if trial.score() > best.score() { best = trial }
 
     // Taking a tie lets the search cross biases that make no difference by themselves.
-    is_no_worse = if is_retired_apart {
+    is_no_worse = if is_first_apart {
       trial.score() >= current.score()
     } else {
-      trial.retirements.gaps >= current.retirements.gaps
+      trial.first.gaps >= current.first.gaps
     }
 
     if is_no_worse { current = trial }
@@ -77,9 +76,15 @@ fn default_tries(site: Site) -> Int {
 }
 
 // A greater score is better.
-fn Trial.score(self) -> (List<Int>, List<Int>) { (@retirements.gaps, @step_downs.gaps) }
+fn Trial.score(self) -> (List<Int>, List<Int>) { (@first.gaps, @second.gaps) }
 
-fn run_trial(site: Site, start: State, take biases: List<Int>, gap: Int, horizon: Int) -> Trial {
+fn run_trial(
+  site: Site,
+  start: State,
+  take biases: List<Int>,
+  stagger: Stagger,
+  horizon: Int,
+) -> Trial {
   var state = copy start, retirements = List<Expiry>(), step_downs = List<Expiry>()
   for done in 0..horizon {
     before = copy state
@@ -95,9 +100,14 @@ fn run_trial(site: Site, start: State, take biases: List<Int>, gap: Int, horizon
     }
   }
 
+  (first, second) = match stagger.first {
+    :replacements => (retirements, step_downs)
+    :step_downs => (step_downs, retirements)
+  }
+
   Trial {
-    retirements: Spacing.new(retirements, biases.size, gap),
-    step_downs: Spacing.new(step_downs, biases.size, gap),
+    first: Spacing.new(first, biases.size, stagger.gap),
+    second: Spacing.new(second, biases.size, stagger.gap),
     biases,
   }
 }

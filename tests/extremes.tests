@@ -1,6 +1,6 @@
 // Odd requests and large ones. No proof rules out a panic in the search, so these look for one.
 
-import rotation { Count, Goal, Positive, Stagger, Wear, plan }
+import rotation { Count, DateKind, Goal, Positive, Stagger, Wear, plan }
 import ./flow
 import ./helpers { daily, position, unit }
 import ./model
@@ -17,6 +17,7 @@ test "any amounts, allowance and gap get the fullest plan" (
   drawn_positions: DrawnPositions,
   swaps: Count,
   gap: Positive?,
+  first: DateKind,
 ) {
   positions = List.filled_by(drawn_positions.size, at => {
     is_held = drawn_positions[at].is_held and at < drawn_units.size
@@ -31,7 +32,7 @@ test "any amounts, allowance and gap get the fullest plan" (
 
   var request = daily(units, positions, swaps, 6)
   if gap is some(wanted) {
-    request.goal = :staggered(Stagger { gap: wanted, look_ahead: 20, tries: 40 })
+    request.goal = :staggered(Stagger { gap: wanted, look_ahead: 20, tries: 40, first })
   }
 
   for (now, layout) in model.services(request) {
@@ -42,8 +43,13 @@ test "any amounts, allowance and gap get the fullest plan" (
 
 test "a stagger's random variations don't panic on sites of many shapes" {
   var request = random_site(u64(each(0..60)), 12)
-  request.goal =
-    Goal.staggered(Stagger { gap: each(3, Int.max_value()), look_ahead: 50, tries: 60 })
+  request.goal = Goal.staggered(Stagger {
+    gap: each(3, Int.max_value()),
+    look_ahead: 50,
+    tries: 60,
+    first: each(DateKind.all),
+  })
+
   expect plan(request).periods.size == request.periods
 }
 

@@ -1,6 +1,7 @@
-import rotation { Plan, Request, Stagger, plan }
+import rotation { DateKind, Plan, Request, Stagger, plan }
 import ./helpers { car, daily, position, unit }
 import ./model
+import ./sites { random_site }
 
 fn staggered(request: Request, gap: Int) -> Plan {
   plan(Request { ..request, goal: :staggered(Stagger { gap }) })
@@ -139,7 +140,8 @@ test "the stagger survives planning again at every service" {
 
 test "with no tries, or nothing in sight, the plan is the even one" {
   request = car(5, 4, 30)
-  stagger = each(Stagger { gap: 5, tries: 0 }, Stagger { gap: 5, look_ahead: 0 })
+  first = each(DateKind.all)
+  stagger = each(Stagger { gap: 5, tries: 0, first }, Stagger { gap: 5, look_ahead: 0, first })
   expect plan(Request { ..request, goal: :staggered(stagger) }) == plan(request)
 }
 
@@ -153,7 +155,7 @@ test "the largest amounts don't overflow" {
 
 test "staggering never leaves a position empty that could be filled" {
   var request = model.random_request(u64(each(0..300)))
-  request.goal = :staggered(Stagger { gap: 3, tries: 20 })
+  request.goal = :staggered(Stagger { gap: 3, tries: 20, first: each(DateKind.all) })
   for (now, layout) in model.services(request) {
     legal = model.legal_layouts(now)
     expect legal.has(layout)
@@ -161,8 +163,26 @@ test "staggering never leaves a position empty that could be filled" {
   }
 }
 
-test "staggering never brings replacements closer, within the gap, than an even plan does" {
+test "the dates that come first are never closer, within the gap, than in an even plan" {
   request = Request { ..model.random_request(u64(each(0..300))), periods: 200 }
-  even_gap = plan(request).smallest_gap() else 3
-  expect (staggered(request, 3).smallest_gap() else 3) >= min(even_gap, 3)
+  first = each(DateKind.all)
+  planned = plan(Request { ..request, goal: :staggered(Stagger { gap: 3, first }) })
+  expect gap_within(3, planned, first) >= gap_within(3, plan(request), first)
+}
+
+test "nor are they on larger sites, with few tries and no look-ahead" {
+  request = Request { ..random_site(u64(each(0..40)), 6), periods: 600 }
+  first = each(DateKind.all)
+  stagger = Stagger { gap: 8, look_ahead: 0, tries: each(1, 25), first }
+  planned = plan(Request { ..request, goal: :staggered(stagger) })
+  expect gap_within(8, planned, first) >= gap_within(8, plan(request), first)
+}
+
+fn gap_within(most: Int, planned: Plan, kind: DateKind) -> Int {
+  gap = match kind {
+    :replacements => planned.smallest_gap()
+    :step_downs => planned.smallest_step_down_gap()
+  }
+
+  min(gap else most, most)
 }

@@ -1,5 +1,5 @@
 import rotation { Fit, Goal, Plan, Request, Stagger, StepDown, plan }
-import ./helpers { daily, dates, duty_and_standbys, position, unit }
+import ./helpers { car, daily, dates, duty_and_standbys, position, unit }
 import ./model
 import ./sites { random_site }
 
@@ -9,6 +9,23 @@ test "pumps that become unfit for duty together are shown, though they wear out 
   expect planned.smallest_step_down_gap() == 1
   expect dates(planned.replacements) == "A 2051-02-01, B 2052-02-01, C 2064-06-01"
   expect planned.smallest_gap() == 12
+}
+
+test "with step-downs first, those pumps become unfit for duty a gap apart" {
+  gap = each(3, 36)
+  planned = plan(duty_and_standbys(130, Stagger { gap, first: :step_downs }))
+  expect planned.step_downs.size == 3
+  expect planned.smallest_step_down_gap() is some(least) and least >= gap
+}
+
+test "with step-downs first, replacements are spaced too where that's possible" {
+  tires = each(4, 5, 6)
+  gap = each(1, 4, 8)
+  goal = Goal.staggered(Stagger { gap, first: :step_downs })
+  planned = plan(Request { ..car(tires, each(2, 4), 200), goal })
+  expect planned.step_downs.size == tires and planned.replacements.size == tires
+  expect planned.smallest_step_down_gap() is some(least) and least >= gap
+  expect planned.smallest_gap() is some(fewest) and fewest >= gap
 }
 
 fn left_in_place(b_fits: Fit) -> Plan {
