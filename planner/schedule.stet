@@ -5,8 +5,8 @@ import ../rules
 import ../shortages { Prices }
 import ./names
 import ./site { Site, State }
-import ./stagger { choose_biases }
-import ./step { next_layout, next_prices }
+import ./stagger { choose_policy }
+import ./step { Policy, next_layout, next_prices }
 
 pub data Schedule {
   // The name of the unit in each position, for each period.
@@ -22,16 +22,16 @@ pub fn choose(request: Request) -> Schedule {
 
   site = Site.new(request)
   var state = State.new(request), layouts = List<List<Text?>>(), prices = List<Prices?>()
-  biases = match request.goal {
-    :even => List.filled(request.units.size, 0)
-    :staggered(stagger) => choose_biases(site, state, stagger, request.periods)
+  policy = match request.goal {
+    :even => Policy.biased(List.filled(request.units.size, 0))
+    :staggered(stagger) => choose_policy(site, state, stagger, request.periods)
   }
 
   for _ in 0..request.periods {
     invariant names.is_state_after(request, layouts, state)
     invariant rules.are_legal(request, layouts)
 
-    layout = next_layout(site, state, biases)
+    layout = next_layout(site, state, policy)
     named = names.names_in(request.units, layout)
     proof names.allowed_is_legal(request, site, layouts, state, layout, named)
     layouts.push(named)

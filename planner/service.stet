@@ -45,6 +45,9 @@ pub fn Service.can_take(self, taker: Int, giver: Int) -> Bool {
   @can_serve(unit, taker)
 }
 
+// Where a unit was when the service began, unless it was a spare.
+pub fn Service.position_before(self, unit: Int) -> Int? { @state.layout.find(unit) }
+
 // A search numbers the store of spares as if it came after the last position.
 pub fn Service.store(self) -> Size { @layout.size }
 

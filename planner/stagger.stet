@@ -1,14 +1,16 @@
-// Searches for biases that make the units wear out, and step down, at different times.
+// Searches for a policy that makes the units wear out, and step down, at different times.
 //
 // What a bias does to a unit's date depends on the rates, the rules, the allowance and all the
-// other units. So each set of biases is judged by running the plan ahead. The first trial has no
-// biases, so the result is never spaced worse than an even plan. Then come some plain staircases,
-// and then random variations on the best so far.
+// other units. So each policy is judged by running the plan ahead. The first trial has no biases,
+// so the dates that come first are never spaced worse than in an even plan. Then come some plain
+// staircases, then running the units in turn if step-downs come first, and then random variations
+// on the best biases so far.
 
 import random { Rng }
 import ../inputs { Stagger, max_wear }
 import ./site { Site, State }
-import ./step { next_layout }
+import ./step { Policy, next_layout }
+import ./turns { likely_orders }
 
 // This is far more than any life, and keeps the sums of priorities times rates within an i128.
 const max_bias = 100 * max_wear
@@ -26,23 +28,32 @@ data Spacing {
 }
 
 data Trial {
-  biases: List<Int>,
+  policy: Policy,
   // The kind of date that the caller put first, and then the other. Units can step down together
   // and still wear out far apart, if they then queue for a much gentler position.
   first: Spacing,
   second: Spacing,
 }
 
-pub fn choose_biases(site: Site, state: State, stagger: Stagger, periods: Int) -> List<Int> {
+pub fn choose_policy(site: Site, state: State, stagger: Stagger, periods: Int) -> Policy {
   // The seed is fixed, so that the same request always gets the same plan.
   var rng = random.new(1)
   horizon = periods + min(stagger.look_ahead, Int.max_value() - periods)
-  var best = run_trial(site, state, List.filled(state.lives.size, 0), stagger, horizon)
+  var current_biases = List.filled(state.lives.size, 0)
+  var best = run_trial(site, state, :biased(current_biases), stagger, horizon)
   var current = best
   last_expiry = best.first.expiries.last()?.period else 0
   steps = staircase_steps(site, state.lives, min(stagger.gap, last_expiry))
+  orders = if stagger.first is :step_downs { likely_orders(site, state) } else { [] }
   for attempt in 0..(stagger.tries else default_tries(site)) {
     if best.first.reaches(stagger.gap) and best.second.reaches(stagger.gap) { break }
+
+    // These come after the staircases, which may reach the gap without using any unit up so early.
+    if orders.get(attempt - steps.size) is some(priorities) {
+      in_turn = run_trial(site, state, :in_turn(priorities), stagger, horizon)
+      if in_turn.score() > best.score() { best = in_turn }
+      continue
+    }
 
     // The second dates wait their turn, since they'd break the ties that the search depends on.
     is_first_apart = current.first.reaches(stagger.gap)
@@ -50,10 +61,11 @@ pub fn choose_biases(site: Site, state: State, stagger: Stagger, periods: Int) -
       staircase(state.lives, steps[attempt])
     } else {
       narrow = if is_first_apart { current.second } else { current.first }
-      vary(site, current.biases, narrow, stagger.gap, edit rng)
+      vary(site, current_biases, narrow, stagger.gap, edit rng)
     }
 
-    trial = run_trial(site, state, normalized(proposal), stagger, horizon)
+    biases = normalized(proposal)
+    trial = run_trial(site, state, :biased(biases), stagger, horizon)
     if trial.score() > best.score() { best = trial }
 
     // Taking a tie lets the search cross biases that make no difference by themselves.
@@ -63,10 +75,13 @@ pub fn choose_biases(site: Site, state: State, stagger: Stagger, periods: Int) -
       trial.first.gaps >= current.first.gaps
     }
 
-    if is_no_worse { current = trial }
+    if is_no_worse {
+      current = trial
+      current_biases = biases
+    }
   }
 
-  best.biases
+  best.policy
 }
 
 // A small site's trials are cheap, and it needs more of them, since it may have few good answers.
@@ -81,14 +96,14 @@ fn Trial.score(self) -> (List<Int>, List<Int>) { (@first.gaps, @second.gaps) }
 fn run_trial(
   site: Site,
   start: State,
-  take biases: List<Int>,
+  take policy: Policy,
   stagger: Stagger,
   horizon: Int,
 ) -> Trial {
   var state = copy start, retirements = List<Expiry>(), step_downs = List<Expiry>()
   for done in 0..horizon {
     before = copy state
-    state.advance(site, next_layout(site, before, biases))
+    state.advance(site, next_layout(site, before, policy))
     if state == before { break }
 
     // A unit that has expired already may have done so years ago. Keeping the next one a gap away
@@ -106,9 +121,9 @@ fn run_trial(
   }
 
   Trial {
-    first: Spacing.new(first, biases.size, stagger.gap),
-    second: Spacing.new(second, biases.size, stagger.gap),
-    biases,
+    first: Spacing.new(first, start.lives.size, stagger.gap),
+    second: Spacing.new(second, start.lives.size, stagger.gap),
+    policy,
   }
 }
 

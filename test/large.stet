@@ -63,6 +63,7 @@ fn timed(label: Str, request: Request) -> Plan {
 
 fn main() {
   check_goals()
+  check_step_downs()
   check_long_chain()
   check_scarce_units()
 }
@@ -84,6 +85,22 @@ fn check_goals() {
   staggered = timed("staggered, 60 units", Request { ..site(60, 40, 8, 500), goal })
   if staggered.replacements.size != 60 { panic("some units were never used up") }
   if staggered.smallest_gap() is not some(2..) { panic("two units wear out too close together") }
+}
+
+// Each pump lasts 40 periods on duty, and the last has lost under one of those by its turn.
+fn check_step_downs() {
+  var request = site(20, 10, 2, 800)
+  for edit unit in request.units { unit = Unit { name: unit.name, limit: 40_000 } }
+  for at, edit position in request.positions {
+    position.rate = if at == 0 { 1000 } else { 1 }
+  }
+
+  request.goal = :staggered(Stagger { gap: 39, first: :step_downs })
+  plan = timed("step-downs first, 20 pumps", request)
+  if plan.step_downs.size != 20 { panic("some pumps never stepped down") }
+  if plan.smallest_step_down_gap() is not some(39..) {
+    panic("two pumps step down too close together")
+  }
 }
 
 fn check_long_chain() {

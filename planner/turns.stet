@@ -1,0 +1,63 @@
+// Runs the units in turn: each has the harshest position until it steps down, and the others stay
+// where they are.
+//
+// Biases can't be relied on for this. `fill` gives that position to any unit that takes the fewest
+// swaps, and `exchange` may have too few left to put the right one there until a period later.
+
+import ./service { Placement, Service }
+import ./site { Site, State }
+
+// Returns the units' priorities, for each order that's worth trying. Units wear as they wait, so
+// the one with the least life may have to go first, or the one that waits in the harshest position.
+pub fn likely_orders(site: Site, state: State) -> List<List<Int>> {
+  duty = site.harshest_first.first() else return []
+  listed = List.filled_by(state.lives.size, unit => unit)
+  shortest_first = listed.sorted_by(unit => state.lives[unit])
+  placed = site.harshest_first.filter_map(position => state.layout[position])
+  harshest_first = placed + shortest_first.filter(unit => not placed.has(unit))
+  [shortest_first, harshest_first, listed].map(order => {
+    var priorities = List.filled(order.size, 0)
+    for rank, unit in order { priorities[unit] = order.size - rank }
+
+    // `hand_over` knows the first turn by its priority, so that mustn't go to scrap.
+    if order.first_where(unit => site.can_serve(unit, state.lives[unit], duty)) is some(first) {
+      priorities[first] = order.size + 1
+    }
+
+    priorities
+  })
+}
+
+// After `fill`, gives the harshest position to the unit of highest priority that can serve there,
+// if the allowance permits. The same rates are served.
+pub fn hand_over(edit service: Service) {
+  duty = service.site.harshest_first.first() else return
+  stand_in = service.layout[duty] else return
+  units = List.filled_by(service.site.fits.size, unit => unit)
+  next = service.best_spare(units, duty) else panic("the unit that's there can serve")
+  if next == stand_in { return }
+
+  // Only the very first turn may cut another short. One that began out of order runs its course.
+  home = service.position_before(stand_in)
+  if home == duty and next != units.max_by(unit => service.priority(unit)) { return }
+
+  to_duty = Placement { position: duty, unit: next }
+  vacated = service.layout.find(next) else {
+    _ = service.try_place([to_duty])
+    return
+  }
+
+  // If `fill` brought the stand-in from a third position, sending it back saves a swap.
+  if home is some(third)
+      and third != duty
+      and third != vacated
+      and service.can_take(vacated, third) {
+    sent_back = Placement { position: third, unit: stand_in }
+    passed_on = Placement { position: vacated, unit: service.layout[third] }
+    if service.try_place([to_duty, sent_back, passed_on]) { return }
+  }
+
+  // Units that have had their turn rank highest, so they stand by and the rest are spared the wear.
+  standby = service.best_spare(service.spares() + [stand_in], vacated) else return
+  _ = service.try_place([to_duty, Placement { position: vacated, unit: standby }])
+}
