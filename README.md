@@ -3,7 +3,7 @@
 A Stet package that plans how interchangeable units, such as tires, pumps or filters, rotate through
 positions that wear them at different rates. It can even out their wear, or stagger it so that they
 don't wear out together. You get the swaps for each service, the projected wear, any shortages and
-the dates when replacements are needed.
+the dates when units become unfit for their harshest work and when they need replacing.
 
 Add it to your project with `stet add PATH/TO/THIS/FOLDER parts/rotation`.
 
@@ -45,8 +45,9 @@ demo/main.stet plans a plant's pumps both ways, and prints each plan as a table.
 ## The request
 
 Each period begins with a service. Wear is a whole number from 0 to 10^15, in any measure. Building
-a request with a number that's out of range panics, so check one from outside first. Use `Wear.of(n)`
-for wear, `Positive.of(n)` for an interval or a gap, and `Count.of(n)` for the others, which may be 0.
+a request with a number that's out of range panics, so check one from outside first. Use
+`Wear.of(n)` for wear, `Positive.of(n)` for an interval or a gap, and `Count.of(n)` for the others,
+which may be 0.
 
 | Field | Meaning |
 |-|-|
@@ -74,18 +75,37 @@ The plan uses only the units that you gave it. When you buy one, add it and plan
 
 Both goals are best effort. Each service first fills as many positions as it can, then moves any
 shortages to the gentlest positions that it can. If it would take more swaps to do better, it makes
-a start for later services to finish, unless that would empty a harsher position. Otherwise it spends
-the swaps that are left on the goal. So a plan isn't always the best possible over its whole length.
+a start for later services to finish, unless that would empty a harsher position. Otherwise it
+spends the swaps that are left on the goal. So a plan isn't always the best possible over its whole
+length.
 
-A gap may be out of reach, so look at `smallest_gap()`. Once the replacements are spaced, staggering
-also tries to space the dates on which units become too worn for the harshest positions that they
-fit. With a lightly worn standby those come long before the replacements, and `smallest_gap()`
-doesn't measure them. Staggering looks 1,000 periods past the plan's end, which means that a short
-plan already works toward the gap.
+A gap may be out of reach, so look at the one that the plan gives. Staggering spaces the dates that
+you put `first`, which are `:replacements` unless you choose `:step_downs`, and then the others as
+far as that allows. It looks 1,000 periods past the plan's end, which means that a short plan
+already works toward the gap.
+
+The plan knows nothing of units that wore out earlier. So if you plan again just after one does, the
+next may come sooner than the gap. The same goes for step-downs.
 
 A car's plan takes under a second. For even wear over 350 periods, 300 units take about 8 seconds
 and 600 take a minute. Staggering runs the plan ahead up to 200 times on a large site, which for 60
 units takes about 10 seconds. `Stagger`'s `tries` and `look_ahead` set how much work it does.
+
+## If you have a standby
+
+**Choose `Stagger { gap, first: :step_downs }`, and read `smallest_step_down_gap()`,** unless a unit
+that's only fit to stand by is worth having to you. Then keep the default, and read
+`smallest_gap()`.
+
+A pump that's too worn for duty can last for years in a lightly worn standby, so its replacement
+date says little about when duty goes uncovered. Take three new 20,000-hour pumps, with one on duty
+at 500 hours a month and two standbys at 2, and ask for a gap of 3. By default `smallest_gap()` is
+12, but they step down after 110, 116 and 117 months. With step-downs first, they do so at least 3
+months apart, and you can ask for as many as 39.
+
+With step-downs first, the search also tries running the units in turn, in three orders: least life
+first, those in the harshest positions first, and as you listed them. It doesn't try every order,
+and if the standbys' rates differ, another may do slightly better.
 
 ## What's proved
 
@@ -132,5 +152,10 @@ search supplies, and `plan` panics if that fails.
   two rates the harshest ones too. This is tested on sites where nothing wears out.
 - For even wear with a swap for each position, that no layout which serves the same rates gives
   fresher units harsher positions. This is compared with every layout of small sites.
-- How even the wear is with fewer swaps, and how well replacements are spaced.
+- How even the wear is with fewer swaps, and how well replacements and step-downs are spaced.
+- That the dates which you put first are never closer, up to the gap that you asked for, than in an
+  even plan that runs until the last of them.
+- That with step-downs first, one duty position and standbys, a plan reaches the gap that running
+  the pumps in turn would. Random sites of up to 7 pumps, whose standbys have one rate, are compared
+  with a separate model. Mixed rates, one swap and 20 pumps have a few fixed cases.
 - Which naming problem is reported, and the order of units that are listed on one date.

@@ -12,7 +12,7 @@ test "pumps that become unfit for duty together are shown, though they wear out 
 }
 
 test "with step-downs first, those pumps become unfit for duty a gap apart" {
-  gap = each(3, 36)
+  gap = each(3, 36, 39)
   planned = plan(duty_and_standbys(130, Stagger { gap, first: :step_downs }))
   expect planned.step_downs.size == 3
   expect planned.smallest_step_down_gap() is some(least) and least >= gap
