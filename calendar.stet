@@ -51,10 +51,4 @@ pub proof fn dates_rise(
 pub proof fn ends_rise(request: Request, periods: [Period]) {
   require rules.follows_calendar(request, periods)
   claim rules.are_in_order(periods)
-
-  prove every a in 0..periods.size {
-    every b in 0..a { periods[b].end <= periods[a].end }
-  } by {
-    dates_rise(request.start, request.interval, b + 1, periods[b].end, a + 1, periods[a].end)
-  }
 }

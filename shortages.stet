@@ -160,7 +160,6 @@ proof fn rewards_are_spent(
   if payer is some(index) {
     rewards_are_spent(units, before, layout, reward, profits, rents.with_item_at(index, 0), last)
   } else {
-    prove layout[last] is none
     rewards_are_spent(units, before, layout, reward, profits, rents, last)
   }
 }

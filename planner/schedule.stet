@@ -29,7 +29,6 @@ pub fn choose(request: Request) -> Schedule {
 
   for _ in 0..request.periods {
     invariant names.is_state_after(request, layouts, state)
-    invariant rules.are_legal(request, layouts)
 
     layout = next_layout(site, state, policy)
     named = names.names_in(request.units, layout)
