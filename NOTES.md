@@ -1,11 +1,17 @@
 # Notes
 
+## Open questions
+- When does a unit step down if it's too worn for its harshest position before it even arrives? That
+  can be one of mine that's on order, or a new one that's bought at replacement dates and only has
+  the life for gentler positions. For now it's on the plan's start, like any other unit that begins
+  that way, so it counts toward neither gap. Its arrival date is the other choice.
+
 ## Rules that must always hold
 1. A unit is never in two positions at once, or in a position that it doesn't fit.
 2. No service asks for more swaps than I allowed.
 3. No unit is run past its wear limit.
-4. Every empty position is reported as a shortage, and no more are empty than that service's units
-   and swaps make necessary.
+4. Every empty position is reported as a shortage, and no more are empty than that service's swaps
+   and the units that have arrived make necessary.
 5. A unit's projected wear is exactly its starting wear plus the rates of the positions it served.
 6. If I do the listed work at each service, I get the layout that the plan shows.
 7. I'm told to replace a unit on the first service date that it's worn out, and it isn't used after.
@@ -13,7 +19,14 @@
    unit's replacement.
 9. Each gap is the true smallest between its listed dates after the start.
 10. Whichever dates I put first are never closer, up to the gap that I asked for, than an even plan
-    would have them, in a plan that runs until the last of them.
+    would have them, in a plan that runs until the last of them. With buying, that's over the plan
+    and its look-ahead together, against an even plan with the same buying.
+11. No unit serves before it arrives, and no purchase arrives sooner than the lead time after its
+    order.
+12. The total is exactly the sum of the purchases, and never over budget. Nothing is bought twice for
+    one unit, or for one that isn't due.
+13. Buying at step-downs, with no lead time, no budget and a swap for each position, I'm never short
+    if each position starts with a priced unit that fits it and hasn't stepped down.
 
 ## Other rules
 - One swap puts one unit into one position, so with one swap and no spare, nothing is ever rotated.
@@ -22,7 +35,7 @@
 - The fresher of two units is the one with more life left (limit minus wear), and not the one that
   has used the smaller share of its limit.
 - A unit needs replacing when it can't serve one more whole period in any wearing position that it
-  fits. The plan uses only the units that it was given, and never adds a replacement.
+  fits.
 - A unit steps down when its wear, plus the highest rate among the positions that it fits (0 if it
   fits none), is over its limit. It still serves in gentler positions.
 - Staggering spaces the dates that I put first, which are the replacements unless I choose the
@@ -49,3 +62,17 @@
   A rate is for one period, whatever the month's length.
 - With fewer swaps than positions, a rotation of three or more units may be missed, and one that takes
   more swaps than a service has isn't spread over several just to even out the wear.
+- A unit can serve from the first service on or after its arrival, and fitting it is a swap. A request
+  is refused if a position holds one that arrives after the start.
+- With buying, each priced unit that falls due gets one new unit like it, which falls due in its turn.
+  The old one may serve on until it's worn out. If a new one would already be due, nothing is bought,
+  and the unit isn't listed as passed over.
+- A purchase is ordered one lead time before the due date, or on the start if that's later, and
+  arrives one lead time after its order. Both are service dates, so with monthly services from January
+  31, an order on February 28 with a lead time of 1 arrives on March 31.
+- Units are taken as they fall due, with ties in unit order. One that the remaining budget doesn't
+  cover is passed over for good, and a cheaper one may still be bought.
+- New units are named "new 1", "new 2" and so on, skipping my units' names, and follow mine in the
+  order bought. Their dates count toward the gaps, and both goals cover them.
+- A stagger goes on buying through its look-ahead, from what's left of the budget. None of that is
+  listed or counted in the total.
