@@ -34,6 +34,21 @@ fn service_date(start: Date, interval: Interval, period: Count) -> Date? {
   }
 }
 
+// Returns how many periods pass before the first service that's on or after `date`.
+pub fn periods_before(start: Date, interval: Interval, date: Date) -> Count {
+  claim rules.is_reached_after(start, interval, result, date)
+
+  periods = match interval {
+    :days(count) => (date.day_number() - start.day_number()).ceil_div(count)
+    :months(count) => {
+      months = 12 * (date.year - start.year) + date.month - start.month
+      (months + Int(date.day > start.day)).ceil_div(count)
+    }
+  }
+
+  max(periods, 0)
+}
+
 // A later service has a later date.
 pub proof fn dates_rise(
   start: Date,

@@ -17,3 +17,13 @@ test "a plan can't run off the calendar" {
     2,
   ) fails :ends_too_late
 }
+
+test "a date is reached by the first service that's on or after it" {
+  start = Date { year: 2027, month: 12, day: each(1, 15, 29, 31) }
+  interval = each(Interval.days(1), :days(7), :months(1), :months(2))
+  services = service_dates(start, interval, 130)
+  for offset in -70..130 {
+    date = try start.plus_days(offset)
+    expect services.find_where(service => service >= date) == periods_before(start, interval, date)
+  }
+}

@@ -16,7 +16,14 @@ pub type Positive = Int where it >= 1
 pub type Fit = anywhere | only(List<Text>)
 
 // A tire, a pump or a filter. It may be worn up to its limit exactly, and no further.
-pub data Unit { name: Text, limit: Wear, wear: Wear = 0, fits: Fit = :anywhere }
+pub data Unit {
+  name: Text,
+  limit: Wear,
+  wear: Wear = 0,
+  fits: Fit = :anywhere,
+  // For a unit that's on order. It can serve from the first service on or after this date.
+  arrives: Date? = none,
+}
 
 // A place for one unit, which gains `rate` wear in each period that it serves there. `holds` names
 // the unit that's there now. A unit that no position holds is a spare.
@@ -63,6 +70,7 @@ pub type Problem =
   | unknown_unit(Text)
   | unknown_position(Text)
   | held_twice(Text)
+  | held_before_arrival(Text)
   | ends_too_late
 
 pub Problem is Shown {
@@ -73,6 +81,7 @@ pub Problem is Shown {
       :unknown_unit(name) => "a position holds \"{name}\", but no unit has that name"
       :unknown_position(name) => "a unit fits \"{name}\", but no position has that name"
       :held_twice(name) => "two positions hold \"{name}\""
+      :held_before_arrival(name) => "a position holds \"{name}\", which arrives after the start"
       :ends_too_late => "the plan would end after the year 9999"
     }
   }
@@ -84,6 +93,8 @@ pub fn Unit.fits_in(self, position: Position) -> Bool {
     :only(names) => names.has(position.name)
   }
 }
+
+pub fn Unit.has_arrived(self, date: Date) -> Bool { (@arrives else date) <= date }
 
 // A unit with less life than this is worn out, since it can't serve a period anywhere that wears
 // it. A position whose rate is 0 doesn't count, or a unit could sit there forever and never be
@@ -119,6 +130,18 @@ pub fn check_names(units: [Unit], positions: [Position]) fails Problem {
   check_positions_distinct(positions)
   check_holds_known(units, positions)
   check_fits_known(units, positions)
+}
+
+// Fails if a position holds a unit that's still on its way.
+pub fn check_arrivals(request: Request) fails Problem {
+  claim succeeds == rules.holds_have_arrived(request)
+
+  for unit in request.units {
+    if not unit.has_arrived(request.start)
+        and request.positions.any(position => position.holds == unit.name) {
+      fail :held_before_arrival(unit.name)
+    }
+  }
 }
 
 fn check_units_distinct(units: [Unit]) fails Problem {

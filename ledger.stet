@@ -9,12 +9,19 @@ import ./outputs { Period, Removal, Swap }
 import ./rules
 
 // The rule that a layout broke. It's proved that the planner's layouts break none.
-pub type Breach = wrong_size | unit_twice | misfit | too_many_swaps | past_limit | worn_out
+pub type Breach =
+  | wrong_size
+  | unit_twice
+  | misfit
+  | too_many_swaps
+  | past_limit
+  | worn_out
+  | not_arrived
 
 // Returns a period for each layout. `dates` has the start of each, and then the end of the last.
 pub fn record(request: Request, dates: [Date], layouts: [List<Text?>]) -> List<Period> {
   require dates.size == layouts.size + 1
-  claim if rules.are_units_distinct(request.units) and rules.are_legal(request, layouts) {
+  claim if rules.are_units_distinct(request.units) and rules.are_legal(request, dates, layouts) {
     succeeds
   }
 
@@ -62,7 +69,7 @@ fn record_period(
 ) -> Period {
   require before.size == request.positions.size, wear.size == request.units.size
   claim if rules.are_units_distinct(request.units)
-      and rules.is_legal(request, before, wear, layout) {
+      and rules.is_legal(request, start, before, wear, layout) {
     succeeds
   }
 
@@ -78,6 +85,7 @@ fn record_period(
   }
 
   check_layout(request, layout)
+  check_arrived(request.units, layout, start)
 
   // A unit is in just one position, so it wears at just that rate.
   prove every at, position in request.positions {
@@ -109,6 +117,14 @@ fn check_layout(request: Request, layout: [Text?]) {
     if not request.units.any(unit => unit.name == name and unit.fits_in(position)) {
       fail Breach.misfit
     }
+  }
+}
+
+fn check_arrived(units: [Unit], layout: [Text?], date: Date) {
+  claim succeeds == rules.uses_only_arrived(units, layout, date)
+
+  for unit in units {
+    if not unit.has_arrived(date) and layout.has(unit.name) { fail Breach.not_arrived }
   }
 }
 

@@ -57,3 +57,11 @@ test "a unit may stand by until it's worn out, and no longer" {
   expect record(request, dates, [["b", none], [none, "b"]]) succeeds
   expect record(request, dates, [["a", none], [none, "a"]]) fails :worn_out
 }
+
+test "a unit may serve from the day that it arrives, and no sooner" {
+  var request = pumps(2)
+  dates = List.filled_by(3, day => Date { ..new_year, day: day + 1 })
+  request.units[2].arrives = dates[1]
+  expect record(request, dates, [["a", "b"], ["b", "c"]]) succeeds
+  expect record(request, dates, [["a", "c"], ["b", "c"]]) fails :not_arrived
+}

@@ -35,7 +35,8 @@ pub type StepDown = outputs.Milestone
 // Returns the work for each service, the wear that follows and when each unit steps down and wears
 // out. Running out of units isn't a failure: the plan reports it as shortages.
 pub fn plan(request: Request) -> Plan fails Problem {
-  claim if rules.is_well_named(request.units, request.positions) {
+  claim if rules.is_well_named(request.units, request.positions)
+      and rules.holds_have_arrived(request) {
     if rules.ends_in_time(request.start, request.interval, request.periods) {
       succeeds
     } else {
@@ -85,8 +86,9 @@ pub fn plan(request: Request) -> Plan fails Problem {
   claim ledger.record never failed
 
   inputs.check_names(request.units, request.positions)
+  inputs.check_arrivals(request)
   dates = calendar.service_dates(request.start, request.interval, request.periods)
-  chosen = schedule.choose(request)
+  chosen = schedule.choose(request, dates)
   periods = ledger.record(request, dates, chosen.layouts) catch breach {
     panic("the planner broke a rule: {breach.name}")
   }

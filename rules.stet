@@ -46,6 +46,18 @@ pub spec fn fits_are_known(units: [Unit], positions: [Position]) -> Bool {
   }
 }
 
+pub spec fn holds_have_arrived(request: Request) -> Bool {
+  every unit in request.units {
+    every position in request.positions {
+      if position.holds == unit.name { has_arrived(unit, request.start) }
+    }
+  }
+}
+
+pub spec fn has_arrived(unit: Unit, date: Date) -> Bool {
+  if unit.arrives is some(arrival) { arrival <= date } else { true }
+}
+
 // Whether `date` is this many intervals after `start`. A month that's too short for the start's day
 // has its service on its last day.
 pub spec fn is_service_date(start: Date, interval: Interval, elapsed: Int, date: Date) -> Bool {
@@ -53,6 +65,17 @@ pub spec fn is_service_date(start: Date, interval: Interval, elapsed: Int, date:
     :days(count) => time.epoch_day(date) == time.epoch_day(start) + count * elapsed
     :months(count) => month_number(date) == month_number(start) + count * elapsed
       and date.day == min(start.day, time.month_length(date.year, date.month))
+  }
+}
+
+// Whether each service that's at least this many intervals after `start` is on or after `date`.
+pub spec fn is_reached_after(start: Date, interval: Interval, periods: Int, date: Date) -> Bool {
+  every elapsed: Int {
+    every service: Date {
+      if elapsed >= periods and is_service_date(start, interval, elapsed, service) {
+        date <= service
+      }
+    }
   }
 }
 
@@ -112,6 +135,13 @@ pub spec fn keeps_limits(units: [Unit], period: Period) -> Bool {
   }
 }
 
+// Whether each unit in a layout has arrived by `date`.
+pub spec fn uses_only_arrived(units: [Unit], layout: [Text?], date: Date) -> Bool {
+  every unit in units {
+    if layout.has(unit.name) { has_arrived(unit, date) }
+  }
+}
+
 // Whether the shortages are exactly the empty positions.
 pub spec fn reports_shortages(positions: [Position], layout: [Text?], shortages: [Text]) -> Bool {
   layout.size == positions.size
@@ -163,6 +193,7 @@ pub spec fn is_sound(request: Request, before: [Text?], period: Period) -> Bool 
     and lists_removals(request.positions, before, period.layout, period.removals)
     and reports_shortages(request.positions, period.layout, period.shortages)
     and keeps_limits(request.units, period)
+    and uses_only_arrived(request.units, period.layout, period.start)
 }
 
 // Whether each period is sound, beginning from the layout that the one before it left.
@@ -346,24 +377,34 @@ pub spec fn may_serve(positions: [Position], unit: Unit, wear: Int, position: Po
     and not is_worn_out(positions, unit, wear)
 }
 
-// Whether a service may choose `layout`, if it finds the layout `before` and units with this wear.
-pub spec fn is_legal(request: Request, before: [Text?], wear: [Int], layout: [Text?]) -> Bool {
+// Whether a service on `date` may choose `layout`, if it finds the layout `before` and units with
+// this wear.
+pub spec fn is_legal(
+  request: Request,
+  date: Date,
+  before: [Text?],
+  wear: [Int],
+  layout: [Text?],
+) -> Bool {
   layout.size == request.positions.size
     and wear.size == request.units.size
     and has_no_unit_twice(layout)
     and swap_count(before, layout) <= request.swaps_per_service
     and every at, position in request.positions {
       layout[at] is none or any index, unit in request.units {
-        layout[at] == unit.name and may_serve(request.positions, unit, wear[index], position)
+        layout[at] == unit.name
+          and has_arrived(unit, date)
+          and may_serve(request.positions, unit, wear[index], position)
       }
     }
 }
 
-// Whether each layout is legal, after a period in each of those before it.
-pub spec fn are_legal(request: Request, layouts: [List<Text?>]) -> Bool {
-  every at, layout in layouts {
+// Whether each layout is legal on its date, after a period in each of those before it.
+pub spec fn are_legal(request: Request, dates: [Date], layouts: [List<Text?>]) -> Bool {
+  layouts.size <= dates.size and every at, layout in layouts {
     is_legal(
       request,
+      dates[at],
       last_layout(request, layouts[..at]),
       wear_from(request, layouts[..at]),
       layout,
@@ -394,9 +435,15 @@ pub spec fn latest_wear(request: Request, periods: [Period]) -> [Wear] {
 }
 
 // Whether no legal layout fills more than `most` positions.
-pub spec fn fills_at_most(request: Request, before: [Text?], wear: [Wear], most: Int) -> Bool {
+pub spec fn fills_at_most(
+  request: Request,
+  date: Date,
+  before: [Text?],
+  wear: [Wear],
+  most: Int,
+) -> Bool {
   every other: List<Text?> {
-    if is_legal(request, before, wear, other) { filled_count(other) <= most }
+    if is_legal(request, date, before, wear, other) { filled_count(other) <= most }
   }
 }
 
@@ -405,6 +452,7 @@ pub spec fn are_as_full_as_possible(request: Request, periods: [Period]) -> Bool
   every at, period in periods {
     fills_at_most(
       request,
+      period.start,
       layout_after(request, periods[..at]),
       latest_wear(request, periods[..at]),
       filled_count(period.layout),

@@ -6,6 +6,7 @@
 // rewards for n positions, then no layout fills n. That's true of any prices, so the planner's
 // needn't be trusted. (They're a solution to the dual of the assignment problem.)
 
+import time { Date }
 import ./inputs { Count, Request, Unit, Wear }
 import ./outputs { Period }
 import ./rules
@@ -27,7 +28,9 @@ pub fn are_unavoidable(request: Request, periods: [Period], prices: [Prices?]) -
     filled = period.layout.count(held => held is not none)
     if filled < request.positions.size {
       offered = prices[at] else return false
-      if not rules_out(request, needed_lives, before, wear, offered, filled + 1) { return false }
+      if not rules_out(request, needed_lives, period.start, before, wear, offered, filled + 1) {
+        return false
+      }
     }
 
     before = period.layout
@@ -49,10 +52,12 @@ fn find_needed_lives(request: Request) -> List<List<Wear?>> {
   })
 }
 
-// Whether the prices show that no service can fill `target` positions, from this layout and wear.
+// Whether the prices show that a service on `date` can't fill `target` positions, from this layout
+// and wear.
 fn rules_out(
   request: Request,
   needed_lives: [List<Wear?>],
+  date: Date,
   before: [Text?],
   wear: [Wear],
   prices: Prices,
@@ -60,14 +65,16 @@ fn rules_out(
 ) -> Bool {
   require before.size == request.positions.size, wear.size == request.units.size
   proved require covers_legal_choices(request, needed_lives)
-  claim if result { rules.fills_at_most(request, before, wear, target - 1) }
+  claim if result { rules.fills_at_most(request, date, before, wear, target - 1) }
 
   if prices.rents.size != request.units.size { return false }
-  profits =
-    List.filled_by(before.size, at => best_profit(request, needed_lives, before, wear, prices, at))
+  profits = List.filled_by(
+    before.size,
+    at => best_profit(request, needed_lives, date, before, wear, prices, at),
+  )
   most_swaps = min(request.swaps_per_service, before.size)
   prove every other: List<Text?> {
-    if rules.is_legal(request, before, wear, other) {
+    if rules.is_legal(request, date, before, wear, other) {
       prices.reward * rules.filled_count(other) <= profits.sum() + prices.rents.sum() + most_swaps
     }
   } by {
@@ -83,6 +90,7 @@ fn rules_out(
 fn best_profit(
   request: Request,
   needed_lives: [List<Wear?>],
+  date: Date,
   before: [Text?],
   wear: [Wear],
   prices: Prices,
@@ -92,7 +100,8 @@ fn best_profit(
   require wear.size == request.units.size, prices.rents.size == request.units.size
   proved require covers_legal_choices(request, needed_lives)
   claim result >= 0 and every index, unit in request.units {
-    if rules.may_serve(request.positions, unit, wear[index], request.positions[at]) {
+    if rules.has_arrived(unit, date)
+        and rules.may_serve(request.positions, unit, wear[index], request.positions[at]) {
       result >= prices.reward - prices.rents[index] - Int(before[at] != unit.name)
     }
   }
@@ -101,7 +110,7 @@ fn best_profit(
   for index, unit in request.units {
     needed = needed_lives[index][at] else continue
     after_rent = prices.reward - prices.rents[index]
-    if after_rent > best and unit.limit - wear[index] >= needed {
+    if after_rent > best and unit.limit - wear[index] >= needed and unit.has_arrived(date) {
       best = after_rent - Int(before[at] != unit.name)
     }
   }

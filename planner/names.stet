@@ -1,5 +1,6 @@
 // Turns the planner's indexes back into names, and proves that the rules mean the same in both.
 
+import time { Date }
 import ../inputs { Request, Unit }
 import ../rules
 import ./site { Site, State, swap_count }
@@ -23,6 +24,7 @@ pub spec fn are_names_of(units: [Unit], layout: [Int?], names: [Text?]) -> Bool 
 // Whether `state` is where a period in each of these layouts leaves the request's units.
 pub spec fn is_state_after(request: Request, layouts: [List<Text?>], state: State) -> Bool {
   are_names_of(request.units, state.layout, rules.last_layout(request, layouts))
+    and state.elapsed == layouts.size
     and state.layout.size == request.positions.size
     and state.lives.size == request.units.size
     and every index, unit in request.units {
@@ -33,6 +35,7 @@ pub spec fn is_state_after(request: Request, layouts: [List<Text?>], state: Stat
 pub proof fn allowed_is_legal(
   request: Request,
   site: Site,
+  date: Date,
   layouts: [List<Text?>],
   state: State,
   layout: [Int?],
@@ -41,8 +44,10 @@ pub proof fn allowed_is_legal(
   require rules.are_units_distinct(request.units), site.describes(request)
   require is_state_after(request, layouts, state), are_names_of(request.units, layout, names)
   require site.allows(state, layout)
+  require rules.is_service_date(request.start, request.interval, layouts.size, date)
   claim rules.is_legal(
     request,
+    date,
     rules.last_layout(request, layouts),
     rules.wear_from(request, layouts),
     names,

@@ -24,7 +24,7 @@ pub fn Service.new(site: Site, state: State, priorities: [Int]) -> Service {
   var layout = copy state.layout, is_spare = List.filled(state.lives.size, true)
   for position, held in state.layout {
     unit = held else continue
-    if site.can_serve(unit, state.lives[unit], position) {
+    if site.can_serve(state, unit, position) {
       is_spare[unit] = false
     } else {
       layout[position] = none
@@ -35,7 +35,7 @@ pub fn Service.new(site: Site, state: State, priorities: [Int]) -> Service {
 }
 
 pub fn Service.can_serve(self, unit: Int, position: Int) -> Bool {
-  @site.can_serve(unit, @state.lives[unit], position)
+  @site.can_serve(@state, unit, position)
 }
 
 // Whether one position may be given what another holds. It's only left empty in favor of one that's
@@ -51,11 +51,11 @@ pub fn Service.position_before(self, unit: Int) -> Int? { @state.layout.find(uni
 // A search numbers the store of spares as if it came after the last position.
 pub fn Service.store(self) -> Size { @layout.size }
 
-// The units that are in no position, and aren't worn out.
+// The units that have arrived, are in no position, and aren't worn out.
 pub fn Service.spares(self) -> List<Int> {
   var spares = List<Int>()
   for unit, is_spare in @is_spare {
-    if is_spare and not @site.is_worn_out(unit, @state.lives[unit]) { spares.push(unit) }
+    if is_spare and @site.is_usable(@state, unit) { spares.push(unit) }
   }
 
   spares
@@ -112,7 +112,7 @@ pub fn Service.try_place(edit self, placements: [Placement]) -> Bool {
     invariant has_no_unit_twice(layout[..position])
     invariant every done in 0..position {
       if layout[done] is some(placed) {
-        @site.may_serve(@state.lives, placed, done) and is_spare.get(placed) == false
+        @site.may_serve(@state, placed, done) and is_spare.get(placed) == false
       }
     }
 

@@ -1,5 +1,6 @@
 // The request as the planner works on it, with each unit and position known by its index.
 
+import ../calendar
 import ../inputs { Count, Request, Wear }
 import ../rules
 
@@ -16,6 +17,8 @@ pub data Site {
   least_life: List<Wear>,
   // For each unit, the rate of the harshest position that it fits, or 0 if it fits none.
   harshest_rate: List<Wear>,
+  // For each unit, how many periods pass before it can first serve.
+  arrivals: List<Count>,
   allowance: Count,
 }
 
@@ -24,6 +27,8 @@ pub type State {
   pub readonly layout: Layout,
   // The wear that each unit can still take. It's negative for one that came in past its limit.
   pub readonly lives: List<Int>,
+  // How many periods have passed.
+  pub readonly elapsed: Count,
 }
   claim has_no_unit_twice(@layout)
 
@@ -39,6 +44,13 @@ pub fn Site.new(request: Request) -> Site {
     fits,
     least_life: request.units.map(unit => unit.least_useful_life(request.positions)),
     harshest_rate: request.units.map(unit => unit.harshest_rate(request.positions)),
+    arrivals: request.units.map(
+      unit => calendar.periods_before(
+        request.start,
+        request.interval,
+        unit.arrives else request.start,
+      )
+    ),
     allowance: request.swaps_per_service,
   }
 }
@@ -52,20 +64,24 @@ pub fn State.new(request: Request) -> State {
       request.units.find_where(unit => unit.name == name)
     }),
     lives: request.units.map(unit => unit.limit - unit.wear),
+    elapsed: 0,
   }
 }
 
-// Whether a unit with this much life left can serve a whole period in a position.
-pub fn Site.can_serve(self, unit: Int, life: Int, position: Int) -> Bool {
-  @fits[unit][position] and life >= max(@rates[position], @least_life[unit])
+// Whether a unit can serve the whole of the next period in a position.
+pub fn Site.can_serve(self, state: State, unit: Int, position: Int) -> Bool {
+  @fits[unit][position] and state.lives[unit] >= @rates[position] and @is_usable(state, unit)
 }
 
-pub fn Site.is_worn_out(self, unit: Int, life: Int) -> Bool { life < @least_life[unit] }
+// Whether a unit has arrived, and isn't worn out.
+pub fn Site.is_usable(self, state: State, unit: Int) -> Bool {
+  state.lives[unit] >= @least_life[unit] and state.elapsed >= @arrivals[unit]
+}
 
 // Runs for one period in a new layout.
 pub fn State.advance(edit self, site: Site, take layout: Layout) {
   proved require site.allows(self, layout)
-  claim @layout == layout and @lives.size == old @lives.size
+  claim @layout == layout and @lives.size == old @lives.size and @elapsed == old @elapsed + 1
   claim every unit, life in @lives { life == (old @lives)[unit] - site.wear_in(layout, unit) }
 
   for position, held in layout {
@@ -73,6 +89,7 @@ pub fn State.advance(edit self, site: Site, take layout: Layout) {
   }
 
   @layout = layout
+  @elapsed += 1
 }
 
 pub spec fn Site.describes(self, request: Request) -> Bool {
@@ -80,9 +97,13 @@ pub spec fn Site.describes(self, request: Request) -> Bool {
     and @rates == request.positions.map(position => position.rate)
     and @fits.size == request.units.size
     and @least_life.size == request.units.size
+    and @arrivals.size == request.units.size
     and every index, unit in request.units {
       rules.is_least_useful_life(request.positions, unit, @least_life[index])
         and @fits[index] == request.positions.map(position => rules.is_allowed(unit, position))
+        and if unit.arrives is some(date) {
+          rules.is_reached_after(request.start, request.interval, @arrivals[index], date)
+        }
     }
 }
 
@@ -97,15 +118,16 @@ pub spec fn Site.allows(self, state: State, layout: [Int?]) -> Bool {
     and has_no_unit_twice(layout)
     and swap_count(state.layout, layout) <= @allowance
     and every position, held in layout {
-      if held is some(unit) { @may_serve(state.lives, unit, position) }
+      if held is some(unit) { @may_serve(state, unit, position) }
     }
 }
 
-pub spec fn Site.may_serve(self, lives: [Int], unit: Int, position: Int) -> Bool {
-  0 <= unit < min(lives.size, min(@fits.size, @least_life.size))
+pub spec fn Site.may_serve(self, state: State, unit: Int, position: Int) -> Bool {
+  0 <= unit < min(min(state.lives.size, @arrivals.size), min(@fits.size, @least_life.size))
     and 0 <= position < min(@rates.size, @fits[unit].size)
     and @fits[unit][position]
-    and lives[unit] >= max(@rates[position], @least_life[unit])
+    and state.lives[unit] >= max(@rates[position], @least_life[unit])
+    and state.elapsed >= @arrivals[unit]
 }
 
 pub spec fn has_no_unit_twice(layout: [Int?]) -> Bool {

@@ -104,7 +104,8 @@ fn run_trial(
   for done in 0..horizon {
     before = copy state
     state.advance(site, next_layout(site, before, policy))
-    if state == before { break }
+    is_still = state.lives == before.lives and state.layout == before.layout
+    if is_still and site.arrivals.all(arrival => arrival <= done) { break }
 
     // A unit that has expired already may have done so years ago. Keeping the next one a gap away
     // from today would only squeeze the rest together.

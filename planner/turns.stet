@@ -20,7 +20,7 @@ pub fn likely_orders(site: Site, state: State) -> List<List<Int>> {
     for rank, unit in order { priorities[unit] = order.size - rank }
 
     // `hand_over` knows the first turn by its priority, so that mustn't go to scrap.
-    if order.first_where(unit => site.can_serve(unit, state.lives[unit], duty)) is some(first) {
+    if order.first_where(unit => site.can_serve(state, unit, duty)) is some(first) {
       priorities[first] = order.size + 1
     }
 

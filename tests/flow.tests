@@ -16,7 +16,7 @@ pub fn can_fill(request: Request, total: Int, needed: [Int] = []) -> Bool {
   any_rate = source + 2
   var edges = List<Edge>()
   for index, unit in request.units {
-    if model.is_worn_out(request, unit) { continue }
+    if not model.is_usable(request, unit) { continue }
     node = request.positions.size + index
     edges.push(Edge { from: source, to: node })
     for at, position in request.positions {

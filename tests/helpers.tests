@@ -9,6 +9,11 @@ pub fn position(name: Str, rate: Int, take holds: Text? = none) -> Position {
   Position { name, rate, holds }
 }
 
+// A date in 2027, written as in "01-31".
+pub fn on(month_and_day: Str) -> Date {
+  Date.parse("2027-{month_and_day}") else panic("that's a date")
+}
+
 // A request with a service each day from 2027-01-01.
 pub fn daily(
   take units: List<Unit>,

@@ -33,6 +33,7 @@ pub fn random_request(seed: u64) -> Request {
 pub fn services(request: Request) -> List<(Request, List<Text?>)> {
   var now = copy request, all = List<(Request, List<Text?>)>()
   for period in rotation.plan(request).periods {
+    now.start = period.start
     all.push((now, period.layout))
     for at, held in period.layout {
       now.positions[at].holds = held
@@ -48,6 +49,11 @@ pub fn services(request: Request) -> List<(Request, List<Text?>)> {
 pub fn has_life_for(unit: Unit, position: Position) -> Bool {
   if unit.fits is :only(names) and not names.has(position.name) { return false }
   unit.wear + position.rate <= unit.limit
+}
+
+pub fn is_usable(request: Request, unit: Unit) -> Bool {
+  if unit.arrives is some(date) and date > request.start { return false }
+  not is_worn_out(request, unit)
 }
 
 pub fn is_worn_out(request: Request, unit: Unit) -> Bool {
@@ -69,7 +75,7 @@ pub fn has_stepped_down(request: Request, unit: Unit) -> Bool {
 
 // Every layout that the first service of a request may choose.
 pub fn legal_layouts(request: Request) -> List<List<Text?>> {
-  usable = request.units.filter(unit => not is_worn_out(request, unit))
+  usable = request.units.filter(unit => is_usable(request, unit))
   var layouts: List<List<Text?>> = [[]]
   for position in request.positions {
     var longer = List<List<Text?>>()

@@ -38,6 +38,18 @@ pub fn random_site(seed: u64, most_positions: Int) -> Request {
   daily(units, positions, swaps, 4 + rng.below(12))
 }
 
+// Puts about half of the spares on order. They may arrive before, during or after the plan.
+pub fn with_arrivals(take request: Request, seed: u64) -> Request {
+  var rng = random.new(seed)
+  for edit spare in request.units {
+    if rng.below(2) == 0 and not request.positions.any(place => place.holds == spare.name) {
+      spare.arrives = request.start.plus_days(rng.between(-1, 12))
+    }
+  }
+
+  request
+}
+
 fn fit(shape: FitShape, unit_at: Int, size: Int, edit rng: Rng) -> Fit {
   var names = List<Text>()
   for at in 0..size {
