@@ -9,6 +9,9 @@ pub const max_wear = 1_000_000_000_000_000
 // An amount of wear, in whatever measure the caller likes, such as kilometers or running hours.
 pub type Wear = Int where 0 <= it <= max_wear
 
+// An amount of money, in whatever currency the caller likes.
+pub type Price = Int where 0 <= it <= 1_000_000_000_000
+
 pub type Count = Int where it >= 0
 pub type Positive = Int where it >= 1
 
@@ -21,6 +24,8 @@ pub data Unit {
   limit: Wear,
   wear: Wear = 0,
   fits: Fit = :anywhere,
+  // What a new one costs. Without a price, none is ever bought.
+  price: Price? = none,
   // For a unit that's on order. It can serve from the first service on or after this date.
   arrives: Date? = none,
 }
@@ -51,6 +56,14 @@ pub data Stagger {
   first: DateKind = :replacements,
 }
 
+// When a priced unit falls due, one new unit like it is bought.
+pub data Buying {
+  // The number of periods from an order to its arrival.
+  lead_time: Count = 0,
+  // The date on which a unit falls due.
+  due: DateKind = :step_downs,
+}
+
 // Each period begins with a service, and the first is on `start`. A swap puts one unit into one
 // position, so fitting a spare takes one, and exchanging two working units takes two.
 pub data Request {
@@ -61,7 +74,12 @@ pub data Request {
   interval: Interval,
   periods: Count,
   goal: Goal = :even,
+  buying: Buying? = none,
 }
+
+pub fn Request.with_units(self, take units: List<Unit>) -> Request { Request { ..self, units } }
+
+pub fn Request.lead_time(self) -> Count { @buying?.lead_time else 0 }
 
 // Why a request was refused. Each text is the name at fault.
 pub type Problem =
@@ -82,7 +100,7 @@ pub Problem is Shown {
       :unknown_position(name) => "a unit fits \"{name}\", but no position has that name"
       :held_twice(name) => "two positions hold \"{name}\""
       :held_before_arrival(name) => "a position holds \"{name}\", which arrives after the start"
-      :ends_too_late => "the plan would end after the year 9999"
+      :ends_too_late => "the plan or its lead time would end after the year 9999"
     }
   }
 }
@@ -120,6 +138,25 @@ pub fn Unit.harshest_rate(self, positions: [Position]) -> Wear {
   }
 
   harshest
+}
+
+// A unit with less life than this has reached its date of this kind.
+pub fn Unit.life_needed(self, kind: DateKind, positions: [Position]) -> Wear {
+  claim every wear: Int {
+    rules.is_due(kind, positions, self, wear) == (@limit - wear < result)
+  }
+
+  match kind {
+    :replacements => @least_useful_life(positions)
+    :step_downs => @harshest_rate(positions)
+  }
+}
+
+// The price of a new unit like this one, unless it has none or a new one would already be due.
+pub fn Unit.renewal_price(self, kind: DateKind, positions: [Position]) -> Price? {
+  claim result == if rules.is_due(kind, positions, self, 0) { none } else { @price }
+
+  if @price is none or @limit < @life_needed(kind, positions) { none } else { @price }
 }
 
 // Fails unless each name means one thing, and each unit starts in at most one position.

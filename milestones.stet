@@ -31,12 +31,7 @@ fn due_on(kind: DateKind, request: Request, periods: [Period], index: Size) -> D
   }
 
   unit = request.units[index]
-  life_needed = match kind {
-    :replacements => unit.least_useful_life(request.positions)
-    :step_downs => unit.harshest_rate(request.positions)
-  }
-
-  most_wear = unit.limit - life_needed
+  most_wear = unit.limit - unit.life_needed(kind, request.positions)
   if unit.wear > most_wear { return request.start }
   periods.first_where(period => period.wear[index] > most_wear)?.end
 }

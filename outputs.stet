@@ -2,7 +2,7 @@
 
 import time { Date }
 import ./gaps
-import ./inputs { Wear }
+import ./inputs { Price, Unit, Wear }
 
 // Put `unit` into `position`. `replaces` is the unit that was there when the service began, which
 // becomes a spare unless another swap puts it somewhere else.
@@ -22,19 +22,27 @@ pub data Period {
   layout: List<Text?>,
   // The names of the positions that stay empty.
   shortages: List<Text>,
-  // Each unit's wear when the period ends, in the order of the request's units.
+  // Each unit's wear when the period ends, in the order of the plan's units.
   wear: List<Wear>,
 }
 
 // The first date on which a unit needs replacing, or on which it has stepped down.
 pub data Milestone { unit: Text, date: Date }
 
+// The new unit `name`, which is bought because `for_unit` falls due.
+pub data Purchase { name: Text, for_unit: Text, ordered: Date, arrives: Date, price: Price }
+
 pub data Plan {
+  // The request's units as they were given, and then a new one for each purchase.
+  units: List<Unit>,
   periods: List<Period>,
   // The units that are worn out by the end of the last period, earliest first.
   replacements: List<Milestone>,
   // The units that are too worn by then for the harshest positions that they fit, earliest first.
   step_downs: List<Milestone>,
+  // In the order in which units fall due, with ties in the order of `units`.
+  purchases: List<Purchase>,
+  total_cost: Int,
 }
 
 // The first day on which a position is empty. It may come before any unit is worn out, if those

@@ -3,6 +3,7 @@
 
 pub module
 
+import ./account { Account }
 import ./calendar
 import ./inputs
 import ./ledger
@@ -19,8 +20,10 @@ pub type Fit = inputs.Fit
 pub type Interval = inputs.Interval
 pub type Goal = inputs.Goal
 pub type Stagger = inputs.Stagger
+pub type Buying = inputs.Buying
 pub type DateKind = inputs.DateKind
 pub type Wear = inputs.Wear
+pub type Price = inputs.Price
 pub type Count = inputs.Count
 pub type Positive = inputs.Positive
 pub type Problem = inputs.Problem
@@ -31,13 +34,18 @@ pub type Swap = outputs.Swap
 pub type Removal = outputs.Removal
 pub type Replacement = outputs.Milestone
 pub type StepDown = outputs.Milestone
+pub type Purchase = outputs.Purchase
 
-// Returns the work for each service, the wear that follows and when each unit steps down and wears
-// out. Running out of units isn't a failure: the plan reports it as shortages.
+// Returns the work for each service, the wear that follows, when each unit steps down and wears
+// out, and what to buy. Running out of units isn't a failure: the plan reports it as shortages.
 pub fn plan(request: Request) -> Plan fails Problem {
   claim if rules.is_well_named(request.units, request.positions)
       and rules.holds_have_arrived(request) {
-    if rules.ends_in_time(request.start, request.interval, request.periods) {
+    if rules.ends_in_time(
+      request.start,
+      request.interval,
+      max(request.periods, request.buying?.lead_time else 0),
+    ) {
       succeeds
     } else {
       fails :ends_too_late
@@ -48,17 +56,36 @@ pub fn plan(request: Request) -> Plan fails Problem {
 
   claim if succeeds { result.periods.size == request.periods }
   claim if succeeds { rules.follows_calendar(request, result.periods) }
-  claim if succeeds { rules.are_sound(request, result.periods) }
-  claim if succeeds { rules.are_as_full_as_possible(request, result.periods) }
-  claim if succeeds { rules.projects_exactly(request, result.periods) }
   claim if succeeds {
-    rules.lists_dates(:replacements, request, result.periods, result.replacements)
+    rules.are_sound(request.with_units(result.units), result.periods)
+  }
+
+  claim if succeeds {
+    rules.are_as_full_as_possible(request.with_units(result.units), result.periods)
+  }
+
+  claim if succeeds {
+    rules.projects_exactly(request.with_units(result.units), result.periods)
+  }
+
+  claim if succeeds {
+    rules.lists_dates(
+      :replacements,
+      request.with_units(result.units),
+      result.periods,
+      result.replacements,
+    )
       and rules.are_earliest_first(result.replacements)
       and rules.are_listed_once(result.replacements)
   }
 
   claim if succeeds {
-    rules.lists_dates(:step_downs, request, result.periods, result.step_downs)
+    rules.lists_dates(
+      :step_downs,
+      request.with_units(result.units),
+      result.periods,
+      result.step_downs,
+    )
       and rules.are_earliest_first(result.step_downs)
       and rules.are_listed_once(result.step_downs)
   }
@@ -87,20 +114,33 @@ pub fn plan(request: Request) -> Plan fails Problem {
 
   inputs.check_names(request.units, request.positions)
   inputs.check_arrivals(request)
-  dates = calendar.service_dates(request.start, request.interval, request.periods)
+  dates = calendar.service_dates(
+    request.start,
+    request.interval,
+    max(request.periods, request.lead_time()),
+  )
   chosen = schedule.choose(request, dates)
-  periods = ledger.record(request, dates, chosen.layouts) catch breach {
+  stocked = request.with_units(chosen.units)
+  periods = ledger.record(stocked, dates[..request.periods + 1], chosen.layouts) catch breach {
     panic("the planner broke a rule: {breach.name}")
   }
 
-  if not shortages.are_unavoidable(request, periods, chosen.prices) {
+  if not shortages.are_unavoidable(stocked, periods, chosen.prices) {
     panic("the planner couldn't show that a shortage was unavoidable")
   }
 
-  replacements = milestones.due(:replacements, request, periods)
-  step_downs = milestones.due(:step_downs, request, periods)
-  proof milestones.none_is_used_once_due(request, periods, replacements)
-  proof milestones.each_steps_down_first(request, periods, step_downs, replacements)
+  replacements = milestones.due(:replacements, stocked, periods)
+  step_downs = milestones.due(:step_downs, stocked, periods)
+  proof milestones.none_is_used_once_due(stocked, periods, replacements)
+  proof milestones.each_steps_down_first(stocked, periods, step_downs, replacements)
   proof calendar.ends_rise(request, periods)
-  Plan { periods, replacements, step_downs }
+
+  due = if request.buying?.due == :replacements { replacements } else { step_downs }
+  Account { purchases, total_cost } = account.record(
+    request, stocked.units, dates, due,
+  ) catch mismatch {
+    panic("the planner bought the wrong units: {mismatch.name}")
+  }
+
+  Plan { units: stocked.units, periods, replacements, step_downs, purchases, total_cost }
 }

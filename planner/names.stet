@@ -11,6 +11,19 @@ pub fn names_in(units: [Unit], layout: [Int?]) -> List<Text?> {
   layout.map(held => held.map(unit => units[unit].name))
 }
 
+// Returns the first of "new 1", "new 2" and so on that no unit has. The last `bought` units were
+// named this way.
+pub fn next_name(units: [Unit], bought: Int) -> Text {
+  claim every unit in units { unit.name != result }
+
+  for number in (bought + 1)..=(units.size + 1) {
+    name = "new {number}"
+    if not units.any(unit => unit.name == name) { return name }
+  }
+
+  panic("the units can't have more names than there are units")
+}
+
 pub spec fn are_names_of(units: [Unit], layout: [Int?], names: [Text?]) -> Bool {
   names.size == layout.size and every at, held in layout {
     if held is some(unit) {

@@ -7,12 +7,13 @@ import ../rules
 // The unit in each position.
 pub type Layout = List<Int?>
 
-// What stays the same throughout a plan.
+// What stays the same throughout a plan, except that purchases add units.
 pub data Site {
   rates: List<Wear>,
   harshest_first: List<Int>,
   // Indexed by unit, and then by position.
   fits: List<List<Bool>>,
+  limits: List<Wear>,
   // For each unit, the life below which it's worn out.
   least_life: List<Wear>,
   // For each unit, the rate of the harshest position that it fits, or 0 if it fits none.
@@ -42,6 +43,7 @@ pub fn Site.new(request: Request) -> Site {
     rates,
     harshest_first,
     fits,
+    limits: request.units.map(unit => unit.limit),
     least_life: request.units.map(unit => unit.least_useful_life(request.positions)),
     harshest_rate: request.units.map(unit => unit.harshest_rate(request.positions)),
     arrivals: request.units.map(
@@ -67,6 +69,18 @@ pub fn State.new(request: Request) -> State {
     elapsed: 0,
   }
 }
+
+// Adds a unit that has the same limit and fit as another.
+pub fn Site.add_like(edit self, unit: Int, arrival: Count) {
+  @fits.push(@fits[unit])
+  @limits.push(@limits[unit])
+  @least_life.push(@least_life[unit])
+  @harshest_rate.push(@harshest_rate[unit])
+  @arrivals.push(arrival)
+}
+
+// Adds a spare.
+pub fn State.add(edit self, life: Int) { @lives.push(life) }
 
 // Whether a unit can serve the whole of the next period in a position.
 pub fn Site.can_serve(self, state: State, unit: Int, position: Int) -> Bool {
@@ -95,6 +109,7 @@ pub fn State.advance(edit self, site: Site, take layout: Layout) {
 pub spec fn Site.describes(self, request: Request) -> Bool {
   @allowance == request.swaps_per_service
     and @rates == request.positions.map(position => position.rate)
+    and @limits == request.units.map(unit => unit.limit)
     and @fits.size == request.units.size
     and @least_life.size == request.units.size
     and @arrivals.size == request.units.size

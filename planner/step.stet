@@ -16,6 +16,14 @@ pub type Policy =
   // The units take turns in the harshest position, from the highest of these priorities down.
   | in_turn(List<Int>)
 
+// Covers a unit that has just been bought.
+pub fn Policy.add_unit(edit self) {
+  match edit self {
+    :biased(biases) => biases.push(0)
+    :in_turn(priorities) => priorities.push(0)
+  }
+}
+
 pub fn next_layout(site: Site, state: State, policy: Policy) -> Layout {
   claim site.allows(state, result)
 

@@ -1,4 +1,4 @@
-import rotation { Fit, Period, Position, Replacement, Request, Stagger, Unit }
+import rotation { Buying, Fit, Goal, Period, Position, Replacement, Request, Stagger, Unit }
 import time { Date }
 
 pub fn unit(name: Str, limit: Int, wear: Int = 0, take fits: Fit = :anywhere) -> Unit {
@@ -35,6 +35,12 @@ pub fn dates(listed: [Replacement]) -> Text {
   listed.map(due => "{due.unit} {due.date}").join(", ")
 }
 
+// Returns the request with buying on, and this price for each unit.
+pub fn priced(take request: Request, price: Int, buying: Buying = Buying {}) -> Request {
+  for edit each_unit in request.units { each_unit.price = price }
+  Request { ..request, buying }
+}
+
 // A front-wheel-drive car with new tires. Any beyond the fourth are spares.
 pub fn car(tires: Int, swaps: Int, periods: Int) -> Request {
   names = ["a", "b", "c", "d", "e", "f"]
@@ -66,6 +72,13 @@ pub fn car_with_scrap() -> Request {
     periods: 40,
     goal: :staggered(Stagger { gap: 2 }),
   }
+}
+
+// README.md's car, with each tire priced at 150, a lead time of 1 and 100 periods.
+pub fn car_with_buying(goal: Goal) -> Request {
+  var request = Request { ..car_with_scrap(), periods: 100, goal }
+  request.units.truncate(5)
+  priced(request, 150, Buying { lead_time: 1 })
 }
 
 // Three new pumps, with A on duty and the others in lightly worn standbys. A period is a month.

@@ -29,10 +29,13 @@ pub fn random_request(seed: u64) -> Request {
   daily(units, positions, rng.below(5), 1 + rng.below(10))
 }
 
-// Returns the request as it stands at each service of its plan, with that service's layout.
+// Returns the request as it stands at each service of its plan, with that service's layout. Each
+// has all the units that the plan buys, which are on order until they arrive.
 pub fn services(request: Request) -> List<(Request, List<Text?>)> {
-  var now = copy request, all = List<(Request, List<Text?>)>()
-  for period in rotation.plan(request).periods {
+  planned = rotation.plan(request)
+  var now = Request { ..request, units: planned.units, buying: none }
+  var all = List<(Request, List<Text?>)>()
+  for period in planned.periods {
     now.start = period.start
     all.push((now, period.layout))
     for at, held in period.layout {

@@ -1,0 +1,39 @@
+// Decides which units get a new one, as the plan runs.
+
+import ../inputs { Request, Wear }
+
+// A unit that's still to fall due, which it does once it has less life than it needs.
+data Watched { unit: Int, life_needed: Wear }
+
+pub type Buyer {
+  // In the order of the units.
+  watched: List<Watched>,
+}
+
+pub fn Buyer.new(request: Request) -> Buyer {
+  var watched = List<Watched>()
+  for index, unit in request.units {
+    buying = request.buying else break
+    if unit.renewal_price(buying.due, request.positions) is none { continue }
+    watched.push(Watched {
+      unit: index,
+      life_needed: unit.life_needed(buying.due, request.positions),
+    })
+  }
+
+  Buyer { watched }
+}
+
+// Returns the units to buy for now. The caller must add a new unit for each, in this order.
+pub fn Buyer.take_due(edit self, lives: [Int]) -> List<Int> {
+  due = @watched.filter(each => lives[each.unit] < each.life_needed)
+  @watched.retain(each => lives[each.unit] >= each.life_needed)
+
+  var renewed = List<Int>()
+  for worn in due {
+    @watched.push(Watched { ..worn, unit: lives.size + renewed.size })
+    renewed.push(worn.unit)
+  }
+
+  renewed
+}

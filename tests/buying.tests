@@ -1,0 +1,113 @@
+import rotation { Buying, Plan, Request, Unit, plan }
+import ./helpers { car_with_buying, daily, dates, layouts, on, position, priced, unit }
+
+// Writes each purchase as in "new 1, a, 01-02, 01-03".
+fn bought(planned: Plan) -> List<Text> {
+  planned.purchases.map(purchase => {
+    "{purchase.name}, {purchase.for_unit}, {purchase.ordered}, {purchase.arrives}".replace(
+      "2027-",
+      "",
+    )
+  })
+}
+
+fn one_position(lead_time: Int) -> Request {
+  priced(daily([unit("a", 10)], [position("p", 4, "a")], 1, 6), 100, Buying { lead_time })
+}
+
+test "a new unit arrives as each one falls due, up to the plan's end" {
+  planned = plan(one_position(lead_time: 1))
+  expect bought(planned)
+    == ["new 1, a, 01-02, 01-03", "new 2, new 1, 01-04, 01-05", "new 3, new 2, 01-06, 01-07"]
+  expect planned.total_cost == 300 and planned.purchases.all(purchase => purchase.price == 100)
+  expect layouts(planned.periods) == "a a new 1 new 1 new 2 new 2"
+  expect planned.periods[0].wear == [4, 0, 0, 0] and planned.periods[5].wear == [8, 8, 8, 0]
+  expect planned.smallest_gap() == 2 and planned.smallest_step_down_gap() == 2
+}
+
+test "with buying off, a price changes nothing" {
+  planned = plan(Request { ..one_position(lead_time: 1), buying: none })
+  expect planned.purchases == [] and planned.total_cost == 0
+  expect layouts(planned.periods) == "a a - - - -"
+}
+
+test "an order that would precede the start is placed on it, and arrives late" {
+  request = one_position(lead_time: 3)
+  planned = plan(request)
+  expect bought(planned) == ["new 1, a, 01-01, 01-04", "new 2, new 1, 01-03, 01-06"]
+  expect planned.total_cost == 200
+  expect layouts(planned.periods) == "a a - new 1 new 1 new 2"
+  expect bought(plan(Request { ..request, periods: 2 })) == ["new 1, a, 01-01, 01-04"]
+}
+
+test "a new unit that there's no swap to fit never falls due" {
+  planned = plan(Request { ..one_position(lead_time: 3), swaps_per_service: 0 })
+  expect bought(planned) == ["new 1, a, 01-01, 01-04"]
+  expect layouts(planned.periods) == "a a - - - -"
+}
+
+fn harsh_and_gentle(buying: Buying) -> Plan {
+  plan(priced(daily([unit("a", 10)], [position("p", 4, "a"), position("q", 1)], 2, 4), 5, buying))
+}
+
+test "the old unit serves on in a gentler position" {
+  planned = harsh_and_gentle(Buying {})
+  expect bought(planned) == ["new 1, a, 01-03, 01-03", "new 2, new 1, 01-05, 01-05"]
+  expect planned.periods[2..].all(period => period.layout == ["new 1", "a"])
+  expect dates(planned.replacements) == "a 2027-01-05"
+}
+
+test "buying at replacement dates waits until the old unit is worn out" {
+  planned = harsh_and_gentle(Buying { due: :replacements })
+  expect bought(planned) == ["new 1, a, 01-05, 01-05"]
+  expect layouts(planned.periods[2..]) == "-a -a"
+}
+
+fn with_one_on_order(lead_time: Int) -> Request {
+  units = [
+    Unit { name: "new 1", limit: 10, wear: 10, price: 7 },
+    Unit { name: "z", limit: 3, price: 9 },
+    Unit { name: "b", limit: 10, arrives: on("02-15") },
+  ]
+
+  Request {
+    ..daily(units, [position("p", 4)], 1, 2),
+    start: on("01-31"),
+    interval: :months(1),
+    buying: Buying { lead_time },
+  }
+}
+
+test "my names are skipped, and nothing is bought if a new one would already be due" {
+  var request = with_one_on_order(lead_time: 2)
+  planned = plan(request)
+  expect bought(planned) == ["new 2, new 1, 01-31, 03-31"] and planned.total_cost == 7
+  expect layouts(planned.periods) == "- b" and planned.periods[1].start == on("02-28")
+  request.positions[0].holds = "b"
+  expect plan(request) fails :held_before_arrival("b")
+}
+
+test "names go on in order past each of mine" {
+  var request = one_position(lead_time: 0)
+  request.units.append(["new 2", "new 3", "new 5"].map(name => unit(name, 0)))
+  expect plan(request).purchases.map(purchase => purchase.name) == ["new 1", "new 4", "new 6"]
+}
+
+test "a lead time can't run off the calendar" {
+  expect plan(
+    with_one_on_order(lead_time: each(100_000, 95_676, Int.max_value()))
+  ) fails :ends_too_late
+  expect "{plan(with_one_on_order(lead_time: 95_675)).purchases[0].arrives}" == "9999-12-31"
+}
+
+test "a car is kept running, with each tire ordered one service before it's needed" {
+  planned = plan(car_with_buying(:even))
+  expect planned.first_shortage() is none and 16 <= planned.purchases.size <= 20
+  for purchase in planned.purchases {
+    step_down = try planned.step_downs.first_where(due => due.unit == purchase.for_unit)
+    expect purchase.arrives == step_down.date
+    expect planned.periods.any(
+      period => (period.start, period.end) == (purchase.ordered, purchase.arrives)
+    )
+  }
+}
