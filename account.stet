@@ -7,7 +7,11 @@ import time { Date }
 import ./inputs { Request, Unit }
 import ./outputs { Milestone, Purchase }
 
-pub data Account { purchases: List<Purchase> = [], total_cost: Int = 0 }
+pub data Account {
+  purchases: List<Purchase> = [],
+  total_cost: Int = 0,
+  passed_over: List<Milestone> = [],
+}
 
 // How the planner's new units differed from those that are called for.
 pub type Mismatch = too_few | too_many | wrong_unit
@@ -20,6 +24,11 @@ pub fn record(request: Request, units: [Unit], dates: [Date], due: [Milestone]) 
     buying = request.buying else break
     worn = units.first_where(unit => unit.name == milestone.unit) else panic("it's a unit's date")
     price = worn.renewal_price(buying.due, request.positions) else continue
+    if not buying.can_afford(account.total_cost, price) {
+      account.passed_over.push(milestone)
+      continue
+    }
+
     elapsed = dates.find(milestone.date) else panic("units fall due on service dates")
     ordered = max(elapsed - buying.lead_time, 0)
     arrives = dates[ordered + buying.lead_time]

@@ -60,8 +60,14 @@ pub data Stagger {
 pub data Buying {
   // The number of periods from an order to its arrival.
   lead_time: Count = 0,
+  // The most to spend over the whole plan. Left out, there's no limit.
+  budget: Count? = none,
   // The date on which a unit falls due.
   due: DateKind = :step_downs,
+}
+
+pub fn Buying.can_afford(self, spent: Int, price: Price) -> Bool {
+  if @budget is some(budget) { price <= budget - spent } else { true }
 }
 
 // Each period begins with a service, and the first is on `start`. A swap puts one unit into one

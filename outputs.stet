@@ -43,6 +43,8 @@ pub data Plan {
   // In the order in which units fall due, with ties in the order of `units`.
   purchases: List<Purchase>,
   total_cost: Int,
+  // The units that got no new one because too little of the budget was left, with their due dates.
+  passed_over: List<Milestone>,
 }
 
 // The first day on which a position is empty. It may come before any unit is worn out, if those

@@ -35,6 +35,7 @@ pub type Removal = outputs.Removal
 pub type Replacement = outputs.Milestone
 pub type StepDown = outputs.Milestone
 pub type Purchase = outputs.Purchase
+pub type PassedOver = outputs.Milestone
 
 // Returns the work for each service, the wear that follows, when each unit steps down and wears
 // out, and what to buy. Running out of units isn't a failure: the plan reports it as shortages.
@@ -136,11 +137,19 @@ pub fn plan(request: Request) -> Plan fails Problem {
   proof calendar.ends_rise(request, periods)
 
   due = if request.buying?.due == :replacements { replacements } else { step_downs }
-  Account { purchases, total_cost } = account.record(
+  Account { purchases, total_cost, passed_over } = account.record(
     request, stocked.units, dates, due,
   ) catch mismatch {
     panic("the planner bought the wrong units: {mismatch.name}")
   }
 
-  Plan { units: stocked.units, periods, replacements, step_downs, purchases, total_cost }
+  Plan {
+    units: stocked.units,
+    periods,
+    replacements,
+    step_downs,
+    purchases,
+    total_cost,
+    passed_over,
+  }
 }

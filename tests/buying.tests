@@ -46,6 +46,23 @@ test "a new unit that there's no swap to fit never falls due" {
   expect layouts(planned.periods) == "a a - - - -"
 }
 
+test "a unit that the budget doesn't cover is passed over, and a cheaper one is still bought" {
+  prices: List<(Text, Int?)> = [("a", 100), ("b", 80), ("c", 30), ("d", none)]
+  units = prices.map(((name, price)) => Unit { name, limit: 4, fits: :only([name]), price })
+  positions = units.map(held => position(held.name, 2, held.name))
+  planned = plan(Request { ..daily(units, positions, 4, 5), buying: Buying { budget: 160 } })
+  expect bought(planned)
+    == ["new 1, a, 01-03, 01-03", "new 2, c, 01-03, 01-03", "new 3, new 2, 01-05, 01-05"]
+  expect planned.total_cost == 160
+  expect dates(planned.passed_over) == "b 2027-01-03, new 1 2027-01-05"
+  expect planned.periods.map(period => period.shortages.join("")) == ["", "", "bd", "bd", "abd"]
+}
+
+test "a budget of 0 still buys what's free" {
+  expect plan(priced(one_position(0), 0, Buying { budget: 0 })).purchases.size == 3
+  expect dates(plan(priced(one_position(0), 1, Buying { budget: 0 })).passed_over) == "a 2027-01-03"
+}
+
 fn harsh_and_gentle(buying: Buying) -> Plan {
   plan(priced(daily([unit("a", 10)], [position("p", 4, "a"), position("q", 1)], 2, 4), 5, buying))
 }
@@ -82,6 +99,7 @@ test "my names are skipped, and nothing is bought if a new one would already be 
   var request = with_one_on_order(lead_time: 2)
   planned = plan(request)
   expect bought(planned) == ["new 2, new 1, 01-31, 03-31"] and planned.total_cost == 7
+  expect planned.passed_over == []
   expect layouts(planned.periods) == "- b" and planned.periods[1].start == on("02-28")
   request.positions[0].holds = "b"
   expect plan(request) fails :held_before_arrival("b")

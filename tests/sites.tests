@@ -1,7 +1,7 @@
 // Random sites of many shapes, which are too large for the model to try every layout.
 
 import random { Rng }
-import rotation { Fit, Position, Request, Unit }
+import rotation { Buying, DateKind, Fit, Position, Request, Unit }
 import ./helpers { daily, position, unit }
 
 type FitShape = anywhere | dense | sparse | ring | nested | zones
@@ -48,6 +48,22 @@ pub fn with_arrivals(take request: Request, seed: u64) -> Request {
   }
 
   request
+}
+
+// Turns buying on, with prices for most units, and perhaps a lead time and a budget.
+pub fn with_buying(take request: Request, seed: u64) -> Request {
+  var rng = random.new(seed + 1000)
+  for edit each_unit in request.units {
+    if rng.below(5) > 0 { each_unit.price = rng.below(10) }
+  }
+
+  request.buying = Buying {
+    lead_time: [0, 0, 1, 3, 20][rng.below(5)],
+    budget: if rng.below(2) == 0 { some(rng.below(60)) } else { none },
+    due: DateKind.all[rng.below(2)],
+  }
+
+  with_arrivals(request, seed)
 }
 
 fn fit(shape: FitShape, unit_at: Int, size: Int, edit rng: Rng) -> Fit {
