@@ -31,7 +31,7 @@ pub fn choose(request: Request, dates: [Date]) -> Schedule {
 
   var run = Run.new(request), stocked = copy request
   if request.goal is :staggered(stagger) {
-    run.policy = choose_policy(run.site, run.state, stagger, request.periods)
+    run.policy = choose_policy(run, stagger, request.periods)
   }
 
   var layouts = List<List<Text?>>(), prices = List<Prices?>()

@@ -8,22 +8,23 @@
 
 import random { Rng }
 import ../inputs { Stagger, max_wear }
-import ./site { Site, State }
+import ./run { Run }
+import ./site { Site }
 import ./step { Policy, next_layout }
 import ./turns { likely_orders }
 
 // This is far more than any life, and keeps the sums of priorities times rates within an i128.
 const max_bias = 100 * max_wear
 
-// A unit has too little life left once `period` periods have passed.
+// A unit has too little life left once `period` periods have passed. One that was bought goes by
+// the index of the caller's unit that it descends from, since only those have biases to vary.
 data Expiry { unit: Int, period: Int }
 
 data Spacing {
   // Earliest first.
   expiries: List<Expiry>,
-  // The gaps between neighboring expiries, smallest first. A gap counts as no more than the one
-  // that was asked for, as does that of a unit which outlasts the trial. So a greater list is
-  // better.
+  // The gaps between neighboring expiries that are too narrow, smallest first, and then the gap
+  // that was asked for. So a greater list is better, however many units each trial bought.
   gaps: List<Int>,
 }
 
@@ -35,12 +36,14 @@ data Trial {
   second: Spacing,
 }
 
-pub fn choose_policy(site: Site, state: State, stagger: Stagger, periods: Int) -> Policy {
+pub fn choose_policy(start: Run, stagger: Stagger, periods: Int) -> Policy {
+  (site, state) = (start.site, start.state)
+
   // The seed is fixed, so that the same request always gets the same plan.
   var rng = random.new(1)
   horizon = periods + min(stagger.look_ahead, Int.max_value() - periods)
   var current_biases = List.filled(state.lives.size, 0)
-  var best = run_trial(site, state, :biased(current_biases), stagger, horizon)
+  var best = run_trial(start, :biased(current_biases), stagger, horizon)
   var current = best
   last_expiry = best.first.expiries.last()?.period else 0
   steps = staircase_steps(site, state.lives, min(stagger.gap, last_expiry))
@@ -50,7 +53,7 @@ pub fn choose_policy(site: Site, state: State, stagger: Stagger, periods: Int) -
 
     // These come after the staircases, which may reach the gap without using any unit up so early.
     if orders.get(attempt - steps.size) is some(priorities) {
-      in_turn = run_trial(site, state, :in_turn(priorities), stagger, horizon)
+      in_turn = run_trial(start, :in_turn(priorities), stagger, horizon)
       if in_turn.score() > best.score() { best = in_turn }
       continue
     }
@@ -65,7 +68,7 @@ pub fn choose_policy(site: Site, state: State, stagger: Stagger, periods: Int) -
     }
 
     biases = normalized(proposal)
-    trial = run_trial(site, state, :biased(biases), stagger, horizon)
+    trial = run_trial(start, :biased(biases), stagger, horizon)
     if trial.score() > best.score() { best = trial }
 
     // Taking a tie lets the search cross biases that make no difference by themselves.
@@ -93,24 +96,25 @@ fn default_tries(site: Site) -> Int {
 // A greater score is better.
 fn Trial.score(self) -> (List<Int>, List<Int>) { (@first.gaps, @second.gaps) }
 
-fn run_trial(
-  site: Site,
-  start: State,
-  take policy: Policy,
-  stagger: Stagger,
-  horizon: Int,
-) -> Trial {
-  var state = copy start, retirements = List<Expiry>(), step_downs = List<Expiry>()
+fn run_trial(start: Run, take policy: Policy, stagger: Stagger, horizon: Int) -> Trial {
+  var run = Run { ..start, policy }, retirements = List<Expiry>(), step_downs = List<Expiry>()
+  var origins = List.filled_by(start.state.lives.size, unit => unit)
   for done in 0..horizon {
-    before = copy state
-    state.advance(site, next_layout(site, before, policy))
+    for worn in run.buyer.take_due(run.state.lives) {
+      _ = run.renew(worn)
+      origins.push(origins[worn])
+    }
+
+    before = copy run.state
+    run.state.advance(run.site, next_layout(run.site, before, run.policy))
+    (site, state) = (run.site, run.state)
     is_still = state.lives == before.lives and state.layout == before.layout
     if is_still and site.arrivals.all(arrival => arrival <= done) { break }
 
     // A unit that has expired already may have done so years ago. Keeping the next one a gap away
     // from today would only squeeze the rest together.
     for unit, life in state.lives {
-      expiry = Expiry { unit, period: done + 1 }
+      expiry = Expiry { unit: origins[unit], period: done + 1 }
       if life < site.least_life[unit] <= before.lives[unit] { retirements.push(expiry) }
       if life < site.harshest_rate[unit] <= before.lives[unit] { step_downs.push(expiry) }
     }
@@ -121,17 +125,14 @@ fn run_trial(
     :step_downs => (step_downs, retirements)
   }
 
-  Trial {
-    first: Spacing.new(first, start.lives.size, stagger.gap),
-    second: Spacing.new(second, start.lives.size, stagger.gap),
-    policy,
-  }
+  Trial { first: Spacing.new(first, stagger.gap), second: Spacing.new(second, stagger.gap), policy }
 }
 
-fn Spacing.new(take expiries: List<Expiry>, units: Int, gap: Int) -> Spacing {
-  var gaps = List.filled(units, gap)
+fn Spacing.new(take expiries: List<Expiry>, gap: Int) -> Spacing {
+  var gaps: List<Int> = [gap]
   for at in 1..expiries.size {
-    gaps[at] = min(expiries[at].period - expiries[at - 1].period, gap)
+    apart = expiries[at].period - expiries[at - 1].period
+    if apart < gap { gaps.push(apart) }
   }
 
   Spacing { expiries, gaps: gaps.sorted() }
@@ -175,7 +176,7 @@ fn staircase_steps(site: Site, lives: [Int], gap: Int) -> List<i128> {
 fn vary(site: Site, tried: [Int], spacing: Spacing, gap: Int, edit rng: Rng) -> List<i128> {
   // A gap that's out of reach pins the first units in the harshest positions, where those of equal
   // rate wear out together. So the aim only creeps up from one of the narrower gaps so far.
-  reached = spacing.gaps[rng.below(spacing.expiries.size / 2)]
+  reached = spacing.gaps.get(rng.below(spacing.expiries.size / 2)) else gap
   aim = min(reached + 1 + rng.below(reached + 2), gap)
 
   // Any of the units that tie may be the one to go first.

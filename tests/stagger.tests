@@ -1,7 +1,7 @@
 import rotation { DateKind, Plan, Request, Stagger, plan }
-import ./helpers { car, daily, position, unit }
+import ./helpers { car, daily, layouts, position, unit }
 import ./model
-import ./sites { random_site }
+import ./sites { random_site, with_buying }
 
 fn staggered(request: Request, gap: Int) -> Plan {
   plan(Request { ..request, goal: :staggered(Stagger { gap }) })
@@ -176,6 +176,24 @@ test "nor are they on larger sites, with few tries and no look-ahead" {
   stagger = Stagger { gap: 8, look_ahead: 0, tries: each(1, 25), first }
   planned = plan(Request { ..request, goal: :staggered(stagger) })
   expect gap_within(8, planned, first) >= gap_within(8, plan(request), first)
+}
+
+test "nor are they with buying, over the plan and its look-ahead together" {
+  seed = u64(each(0..60))
+  request = Request { ..with_buying(random_site(seed, 4), seed), periods: 40 }
+  first = each(DateKind.all)
+  stagger = Stagger { gap: 3, look_ahead: 0, tries: 25, first }
+  whole = plan(Request { ..request, goal: :staggered(stagger) })
+  expect gap_within(3, whole, first) >= gap_within(3, plan(request), first)
+
+  short = plan(Request {
+    ..request,
+    periods: 10,
+    goal: :staggered(Stagger { ..stagger, look_ahead: 30 }),
+  })
+
+  expect layouts(short.periods) == layouts(whole.periods[..10])
+  expect short.purchases == whole.purchases[..short.purchases.size]
 }
 
 fn gap_within(most: Int, planned: Plan, kind: DateKind) -> Int {
