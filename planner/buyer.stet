@@ -39,3 +39,5 @@ pub fn Buyer.take_due(edit self, lives: [Int]) -> List<Int> {
 
   renewed
 }
+
+pub fn Buyer.may_buy(self) -> Bool { not @watched.is_empty() }

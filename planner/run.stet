@@ -15,7 +15,7 @@ pub fn Run.new(request: Request) -> Run {
   Run {
     site: Site.new(request),
     state: State.new(request),
-    policy: :biased(List.filled(request.units.size, 0)),
+    policy: :even,
     buyer: Buyer.new(request),
     lead_time: request.lead_time(),
   }
@@ -27,6 +27,6 @@ pub fn Run.renew(edit self, worn: Int) -> Count {
   arrival = max(@state.elapsed, @lead_time)
   @site.add_like(worn, arrival)
   @state.add(@site.limits[worn])
-  @policy.add_unit()
+  @policy.add_unit(worn, @site.limits[worn] - @state.lives[worn])
   arrival
 }

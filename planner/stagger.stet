@@ -4,17 +4,15 @@
 // other units. So each policy is judged by running the plan ahead. The first trial has no biases,
 // so the dates that come first are never spaced worse than in an even plan. Then come some plain
 // staircases, then running the units in turn if step-downs come first, and then random variations
-// on the best biases so far.
+// on the best biases so far. A trial buys units just as the plan will.
 
 import random { Rng }
-import ../inputs { Stagger, max_wear }
+import ../inputs { Stagger }
+import ./biases { Biases }
 import ./run { Run }
 import ./site { Site }
 import ./step { Policy, next_layout }
 import ./turns { likely_orders }
-
-// This is far more than any life, and keeps the sums of priorities times rates within an i128.
-const max_bias = 100 * max_wear
 
 // A unit has too little life left once `period` periods have passed. One that was bought goes by
 // the index of the caller's unit that it descends from, since only those have biases to vary.
@@ -42,11 +40,11 @@ pub fn choose_policy(start: Run, stagger: Stagger, periods: Int) -> Policy {
   // The seed is fixed, so that the same request always gets the same plan.
   var rng = random.new(1)
   horizon = periods + min(stagger.look_ahead, Int.max_value() - periods)
-  var current_biases = List.filled(state.lives.size, 0)
-  var best = run_trial(start, :biased(current_biases), stagger, horizon)
+  var current_biases = Biases.new(List.filled(state.lives.size, i128(0)), 0)
+  var best = run_trial(start, :even, stagger, horizon)
   var current = best
-  last_expiry = best.first.expiries.last()?.period else 0
-  steps = staircase_steps(site, state.lives, min(stagger.gap, last_expiry))
+  gap_in_sight = min(stagger.gap, best.first.expiries.last()?.period else 0)
+  steps = staircase_steps(site, state.lives, gap_in_sight)
   orders = if stagger.first is :step_downs { likely_orders(site, state) } else { [] }
   for attempt in 0..(stagger.tries else default_tries(site)) {
     if best.first.reaches(stagger.gap) and best.second.reaches(stagger.gap) { break }
@@ -60,14 +58,20 @@ pub fn choose_policy(start: Run, stagger: Stagger, periods: Int) -> Policy {
 
     // The second dates wait their turn, since they'd break the ties that the search depends on.
     is_first_apart = current.first.reaches(stagger.gap)
-    proposal = if attempt < steps.size {
+    biases = if attempt < steps.size {
       staircase(state.lives, steps[attempt])
     } else {
       narrow = if is_first_apart { current.second } else { current.first }
-      vary(site, current_biases, narrow, stagger.gap, edit rng)
+      varied = vary(site, current_biases.by_unit, narrow, stagger.gap, edit rng)
+      clearance = if start.buyer.may_buy() and rng.below(2) == 0 {
+        bias_per_period(site) * gap_in_sight * rng.below(200) / 100
+      } else {
+        i128(current_biases.clearance)
+      }
+
+      Biases.new(varied, clearance)
     }
 
-    biases = normalized(proposal)
     trial = run_trial(start, :biased(biases), stagger, horizon)
     if trial.score() > best.score() { best = trial }
 
@@ -144,13 +148,13 @@ fn Spacing.reaches(self, gap: Int) -> Bool { @gaps.all(reached => reached == gap
 //
 // These are tried first because they build on the differences that are already there. Otherwise a
 // caller who plans again at each service would get a new order each time, and so even wear.
-fn staircase(lives: [Int], step: i128) -> List<i128> {
+fn staircase(lives: [Int], step: i128) -> Biases {
   var biases = List.filled(lives.size, i128(0))
   for rank, unit in List.filled_by(lives.size, at => at).sorted_by(at => lives[at]) {
     biases[unit] = -step * rank
   }
 
-  biases
+  Biases.new(biases, step)
 }
 
 // Returns steps that each grow by about an eighth, up to twice what a gap usually needs. The rates
@@ -207,11 +211,4 @@ fn vary(site: Site, tried: [Int], spacing: Spacing, gap: Int, edit rng: Rng) -> 
 // About how much bias moves a unit's date by one period, which is the mean rate.
 fn bias_per_period(site: Site) -> i128 {
   max(site.rates.sum(rate => i128(rate)) / max(site.rates.size, 1), 1)
-}
-
-// Makes the least bias 0. Only their differences matter, and with a negative priority a unit would
-// prefer a gentle position to a harsh one that's empty.
-fn normalized(biases: [i128]) -> List<Int> {
-  least = biases.min() else return []
-  biases.map(bias => Int(min(bias - least, max_bias)))
 }

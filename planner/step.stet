@@ -1,26 +1,30 @@
 // One period of a plan.
 
 import ../shortages { Prices }
+import ./biases { Biases }
 import ./exchange { exchange }
 import ./fill { begin_long_chain, fill, find_prices }
 import ./service { Service }
 import ./site { Layout, Site, State }
 import ./turns { hand_over }
 
-// How a service spends the swaps that are left once it has filled what it can. The lists are
-// indexed by unit.
+// How a service spends the swaps that are left once it has filled what it can.
 pub type Policy =
-  // A unit's priority is its life plus its bias. Wear goes to the highest priorities and so evens
-  // them out, which means that a unit with a bias is used up that much ahead of one with none.
-  | biased(List<Int>)
-  // The units take turns in the harshest position, from the highest of these priorities down.
+  // A unit's priority is its life, and wear goes to the highest priorities.
+  | even
+  // The same, with each unit's bias added.
+  | biased(Biases)
+  // The units take turns in the harshest position, from the highest priority down. This has one for
+  // each unit.
   | in_turn(List<Int>)
 
-// Covers a unit that has just been bought.
-pub fn Policy.add_unit(edit self) {
+// Covers a unit that's bought for `worn`, and has this much more life than it.
+pub fn Policy.add_unit(edit self, worn: Int, extra_life: Int) {
   match edit self {
-    :biased(biases) => biases.push(0)
-    :in_turn(priorities) => priorities.push(0)
+    :even => {}
+    :biased(biases) => biases.add_unit(worn, extra_life)
+    // Its turn comes last.
+    :in_turn(priorities) => priorities = priorities.map(priority => priority + 1) + [1]
   }
 }
 
@@ -28,7 +32,9 @@ pub fn next_layout(site: Site, state: State, policy: Policy) -> Layout {
   claim site.allows(state, result)
 
   priorities = match policy {
-    :biased(biases) => List.filled_by(biases.size, unit => state.lives[unit] + biases[unit])
+    :even => copy state.lives
+    :biased(biases) =>
+      List.filled_by(state.lives.size, unit => state.lives[unit] + biases.by_unit[unit])
     :in_turn(fixed) => copy fixed
   }
 
@@ -36,7 +42,7 @@ pub fn next_layout(site: Site, state: State, policy: Policy) -> Layout {
   fill(edit service)
   if not begin_long_chain(edit service) {
     match policy {
-      :biased(_) => exchange(edit service)
+      :even | :biased(_) => exchange(edit service)
       :in_turn(_) => hand_over(edit service)
     }
   }

@@ -9,7 +9,7 @@ fn rates_served(plant: Site, layout: Layout) -> List<Int> {
 test "running the units in turn serves the same rates as even wear, on sites of many shapes" {
   request = random_site(u64(each(0..300)), 12)
   plant = Site.new(request)
-  even = Policy.biased(List.filled(request.units.size, 0))
+  even = Policy.even
   for priorities in likely_orders(plant, State.new(request)) {
     var state = State.new(request)
     for _ in 0..request.periods {

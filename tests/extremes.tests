@@ -1,23 +1,25 @@
 // Odd requests and large ones. No proof rules out a panic in the search, so these look for one.
 
-import rotation { Count, DateKind, Goal, Positive, Stagger, Wear, plan }
+import rotation { Buying, Count, DateKind, Goal, Positive, Price, Stagger, Wear, plan }
 import ./flow
 import ./helpers { daily, position, unit }
 import ./model
 import ./sites { random_site }
 
 // Bit n of `fits` says whether the unit fits position n.
-data DrawnUnit { limit: Wear, wear: Wear?, fits: u8 }
+data DrawnUnit { limit: Wear, wear: Wear?, fits: u8, price: Price? }
+data DrawnBuying { lead_time: u8, budget: Count?, due: DateKind }
 data DrawnPosition { rate: Wear, is_held: Bool }
 type DrawnUnits = List<DrawnUnit> where it.size <= 12
 type DrawnPositions = List<DrawnPosition> where it.size <= 8
 
-test "any amounts, allowance and gap get the fullest plan" (
+test "any amounts, allowance, gap and buying get the fullest plan" (
   drawn_units: DrawnUnits,
   drawn_positions: DrawnPositions,
   swaps: Count,
   gap: Positive?,
   first: DateKind,
+  buying: DrawnBuying?,
 ) {
   positions = List.filled_by(drawn_positions.size, at => {
     is_held = drawn_positions[at].is_held and at < drawn_units.size
@@ -31,6 +33,9 @@ test "any amounts, allowance and gap get the fullest plan" (
   })
 
   var request = daily(units, positions, swaps, 6)
+  for at, edit each_unit in request.units { each_unit.price = drawn_units[at].price }
+  request.buying =
+    buying.map(terms => Buying { lead_time: terms.lead_time, budget: terms.budget, due: terms.due })
   if gap is some(wanted) {
     request.goal = :staggered(Stagger { gap: wanted, look_ahead: 20, tries: 40, first })
   }

@@ -2,8 +2,8 @@
 // pumps in turn. The first position is the duty.
 
 import random
-import rotation { Request, Stagger, plan }
-import ./helpers { daily, position, unit }
+import rotation { Request, Stagger, Unit, plan }
+import ./helpers { daily, position, priced, unit }
 import ./model
 
 // Any pumps beyond the positions are spares. The plan lasts until all have stepped down.
@@ -22,9 +22,20 @@ fn reaches(request: Request, gap: Int, tries: Int? = none) -> Bool {
 
 // Each pump is on duty until it steps down, and a standby that has no usable pump takes the first
 // that's free. Returns the fewest periods between two step-downs, unless that takes too many swaps.
-fn gap_in_turn(take now: Request, order: [Int]) -> Int? {
-  var days = List<Int>()
+fn gap_in_turn(take now: Request, given: [Int]) -> Int? {
+  var days = List<Int>(), order = copy given
   for day in 0..=now.periods {
+    for at, pump in copy now.units {
+      new = Unit { ..pump, name: "u{now.units.size}", wear: 0 }
+      if pump.price is not none
+          and model.has_stepped_down(now, pump)
+          and not model.has_stepped_down(now, new) {
+        now.units[at].price = none
+        order.push(now.units.size)
+        now.units.push(new)
+      }
+    }
+
     days.grow_to(now.units.count(pump => model.has_stepped_down(now, pump)), day)
     next = order.first_where(at => model.has_life_for(now.units[at], now.positions[0])) else break
     usable = order.filter(at => not model.is_worn_out(now, now.units[at])).map(at => "u{at}")
@@ -70,6 +81,17 @@ test "any gap is reached that running the pumps in turn would reach" {
   orders = [listed, listed.sorted_by(at => request.units[at].limit)]
   gap = orders.filter_map(order => gap_in_turn(request, order)).max() else return
   expect reaches(request, max(gap, 1), tries: 60)
+}
+
+test "and with buying, if each new pump takes the last turn" {
+  var request = priced(random_pumps(u64(each(0..250))), 1)
+  request.periods *= 3
+  listed = List.filled_by(request.units.size, at => at)
+  orders = [listed, listed.sorted_by(at => request.units[at].limit)]
+  gap = orders.filter_map(order => gap_in_turn(request, order)).max() else return
+  stagger = Stagger { gap: max(gap, 1), look_ahead: 0, tries: 60, first: :step_downs }
+  planned = plan(Request { ..request, goal: :staggered(stagger) })
+  expect planned.smallest_step_down_gap() is some(least) and least >= gap
 }
 
 // A single period on duty out of turn would cost each of these one period of its gap.

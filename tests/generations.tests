@@ -1,0 +1,46 @@
+// A stagger spaces the units that it buys, too.
+
+import rotation { Buying, DateKind, Request, Stagger, plan }
+import ./helpers { car, car_with_buying, duty_and_standbys, priced }
+
+test "a car's new tires step down a gap apart" {
+  planned = plan(car_with_buying(:staggered(Stagger { gap: 3, first: :step_downs })))
+  expect planned.first_shortage() is none and planned.step_downs.size >= 16
+  expect planned.smallest_step_down_gap() is some(3..)
+}
+
+test "new pumps step down a gap apart" {
+  request = duty_and_standbys(400, Stagger { gap: 36, first: :step_downs })
+  planned = plan(priced(request, 9000, Buying { lead_time: 6 }))
+  expect planned.first_shortage() is none and planned.step_downs.size >= 9
+  expect planned.smallest_step_down_gap() is some(36..)
+}
+
+fn spaces_both_dates(request: Request, gap: Int, first: DateKind) -> Bool {
+  planned = plan(Request { ..request, goal: :staggered(Stagger { gap, look_ahead: 0, first }) })
+  planned.replacements.size >= 3 * request.units.size
+    and (planned.smallest_gap() else 0) >= gap
+    and (planned.smallest_step_down_gap() else 0) >= gap
+}
+
+test "later generations are spaced, whichever dates come first and whenever units fall due" {
+  request = priced(car(each(4, 5, 6), each(2, 4), 500), 1, Buying { due: each(DateKind.all) })
+  expect spaces_both_dates(request, each(4, 12), each(DateKind.all))
+}
+
+test "units with different lives don't drift together" {
+  var request = priced(car(5, 4, 1000), 1)
+  for at, limit in [600, 500, 900, 750, 420] { request.units[at].limit = limit }
+  expect spaces_both_dates(request, each(4, 8, 14), each(DateKind.all))
+}
+
+test "the largest amounts don't overflow, over many generations" {
+  most = 1_000_000_000_000_000
+  var request = priced(car(5, 4, 400), 1_000_000_000_000)
+  for edit tire in request.units { tire.limit = most }
+  for edit place in request.positions { place.rate *= most / 20 }
+  stagger = Stagger { gap: each(2, Int.max_value()), look_ahead: 0, tries: 16, first: :step_downs }
+  planned = plan(Request { ..request, goal: :staggered(stagger) })
+  expect planned.first_shortage() is none and planned.purchases.size > 500
+  expect planned.total_cost == planned.purchases.size * 1_000_000_000_000
+}
