@@ -12,16 +12,12 @@ pub type Biases {
   pub readonly by_unit: List<Int>,
   // How far a new unit's bias is kept from each of the others.
   pub readonly clearance: Int,
+  // Further biases, by unit, which new units don't take over. Any that are left out are 0.
+  nudges: List<Int> = [],
 }
 
-// Makes the least bias 0. Only their differences matter, and with a negative priority a unit would
-// prefer a gentle position to a harsh one that's empty.
 pub fn Biases.new(proposed: [i128], clearance: i128) -> Biases {
-  least = proposed.min() else 0
-  Biases {
-    by_unit: proposed.map(bias => Int(min(bias - least, max_bias))),
-    clearance: Int(min(clearance, max_bias)),
-  }
+  Biases { by_unit: normalized(proposed), clearance: Int(min(clearance, max_bias)) }
 }
 
 // Adds a unit that's bought for `worn`, and has this much more life than it.
@@ -41,5 +37,26 @@ pub fn Biases.add_unit(edit self, worn: Int, extra_life: Int) {
   }
 
   nearest = if inherited - lower <= higher - inherited { lower } else { higher }
-  self = Biases.new((@by_unit + [nearest]).map(bias => i128(bias)), @clearance)
+  @by_unit = normalized((@by_unit + [nearest]).map(bias => i128(bias)))
+}
+
+// Changes the bias of one unit alone, which may be one that's still to be bought.
+pub fn Biases.nudge(edit self, unit: Int, amount: i128) {
+  @nudges.grow_to(unit + 1, 0)
+  @nudges[unit] = Int(max(-max_bias, min(amount + @nudges[unit], max_bias)))
+}
+
+pub fn Biases.priorities(self, lives: [Int]) -> List<Int> {
+  least_nudge = min(@nudges.min() else 0, 0)
+  List.filled_by(
+    lives.size,
+    unit => lives[unit] + @by_unit[unit] + (@nudges.get(unit) else 0) - least_nudge,
+  )
+}
+
+// Makes the least bias 0. Only their differences matter, and with a negative priority a unit would
+// prefer a gentle position to a harsh one that's empty.
+fn normalized(biases: [i128]) -> List<Int> {
+  least = biases.min() else return []
+  biases.map(bias => Int(min(bias - least, max_bias)))
 }

@@ -4,7 +4,8 @@
 // other units. So each policy is judged by running the plan ahead. The first trial has no biases,
 // so the dates that come first are never spaced worse than in an even plan. Then come some plain
 // staircases, then running the units in turn if step-downs come first, and then random variations
-// on the best biases so far. A trial buys units just as the plan will.
+// on the best biases so far. A trial buys units just as the plan will, and with buying most of the
+// variations move single units.
 
 import random { Rng }
 import ../inputs { Stagger }
@@ -14,9 +15,9 @@ import ./site { Site }
 import ./step { Policy, next_layout }
 import ./turns { likely_orders }
 
-// A unit has too little life left once `period` periods have passed. One that was bought goes by
-// the index of the caller's unit that it descends from, since only those have biases to vary.
-data Expiry { unit: Int, period: Int }
+// A unit has too little life left once `period` periods have passed. `origin` is the caller's unit
+// that it descends from, or itself if it wasn't bought.
+data Expiry { unit: Int, origin: Int, period: Int }
 
 data Spacing {
   // Earliest first.
@@ -46,7 +47,8 @@ pub fn choose_policy(start: Run, stagger: Stagger, periods: Int) -> Policy {
   gap_in_sight = min(stagger.gap, best.first.expiries.last()?.period else 0)
   steps = staircase_steps(site, state.lives, gap_in_sight)
   orders = if stagger.first is :step_downs { likely_orders(site, state) } else { [] }
-  for attempt in 0..(stagger.tries else default_tries(site)) {
+  tries = stagger.tries else default_tries(site)
+  for attempt in 0..tries {
     if best.first.reaches(stagger.gap) and best.second.reaches(stagger.gap) { break }
 
     // These come after the staircases, which may reach the gap without using any unit up so early.
@@ -58,10 +60,12 @@ pub fn choose_policy(start: Run, stagger: Stagger, periods: Int) -> Policy {
 
     // The second dates wait their turn, since they'd break the ties that the search depends on.
     is_first_apart = current.first.reaches(stagger.gap)
+    narrow = if is_first_apart { current.second } else { current.first }
     biases = if attempt < steps.size {
       staircase(state.lives, steps[attempt])
+    } else if start.buyer.may_buy() and attempt > tries / 4 {
+      nudged(site, current_biases, narrow, stagger.gap, edit rng)
     } else {
-      narrow = if is_first_apart { current.second } else { current.first }
       varied = vary(site, current_biases.by_unit, narrow, stagger.gap, edit rng)
       clearance = if start.buyer.may_buy() and rng.below(2) == 0 {
         bias_per_period(site) * gap_in_sight * rng.below(200) / 100
@@ -118,7 +122,7 @@ fn run_trial(start: Run, take policy: Policy, stagger: Stagger, horizon: Int) ->
     // A unit that has expired already may have done so years ago. Keeping the next one a gap away
     // from today would only squeeze the rest together.
     for unit, life in state.lives {
-      expiry = Expiry { unit: origins[unit], period: done + 1 }
+      expiry = Expiry { unit, origin: origins[unit], period: done + 1 }
       if life < site.least_life[unit] <= before.lives[unit] { retirements.push(expiry) }
       if life < site.harshest_rate[unit] <= before.lives[unit] { step_downs.push(expiry) }
     }
@@ -192,7 +196,7 @@ fn vary(site: Site, tried: [Int], spacing: Spacing, gap: Int, edit rng: Rng) -> 
   var biases = tried.map(bias => i128(bias))
   if rng.below(3) == 0 {
     // Move one unit, by up to twice the aim in either direction.
-    biases[order[rng.below(order.size)].unit] += mean_rate * aim * (rng.below(33) - 16) / 8
+    biases[order[rng.below(order.size)].origin] += mean_rate * aim * (rng.below(33) - 16) / 8
   } else {
     // Widen each narrow gap by hastening all the units before it, and perhaps narrow the wide ones.
     may_narrow = rng.below(2) == 0
@@ -201,7 +205,33 @@ fn vary(site: Site, tried: [Int], spacing: Spacing, gap: Int, edit rng: Rng) -> 
     for at in reverse 1..order.size {
       lack = aim - (order[at].period - order[at - 1].period)
       if lack > 0 or may_narrow { haste += lack }
-      biases[order[at - 1].unit] += haste * mean_rate * percent / 100
+      biases[order[at - 1].origin] += haste * mean_rate * percent / 100
+    }
+  }
+
+  biases
+}
+
+// Returns the biases that gave this spacing, with a few units moved out of its narrowest gaps.
+//
+// A change to one of the caller's units moves all of its later generations. That can't keep apart
+// units that share no positions and wear at different paces, since they meet only now and then.
+fn nudged(site: Site, take biases: Biases, spacing: Spacing, gap: Int, edit rng: Rng) -> Biases {
+  aim = min(spacing.gaps[0] + 1 + rng.below(3), gap)
+  too_close = List
+    .filled_by(spacing.expiries.size - 1, at => (spacing.expiries[at], spacing.expiries[at + 1]))
+    .filter(((earlier, later)) => later.period - earlier.period < aim)
+  for _ in 0..=rng.below(3) {
+    (earlier, later) = too_close[rng.below(too_close.size)]
+    lack = aim - (later.period - earlier.period)
+
+    // Sometimes it's easier to have the two change places.
+    periods = if rng.below(4) == 0 { lack - 2 * aim } else { lack }
+    haste = bias_per_period(site) * periods * rng.between(4, 32) / 8
+    if rng.below(2) == 0 {
+      biases.nudge(earlier.unit, haste)
+    } else {
+      biases.nudge(later.unit, -haste)
     }
   }
 

@@ -33,8 +33,7 @@ pub fn next_layout(site: Site, state: State, policy: Policy) -> Layout {
 
   priorities = match policy {
     :even => copy state.lives
-    :biased(biases) =>
-      List.filled_by(state.lives.size, unit => state.lives[unit] + biases.by_unit[unit])
+    :biased(biases) => biases.priorities(state.lives)
     :in_turn(fixed) => copy fixed
   }
 

@@ -1,6 +1,6 @@
 // A stagger spaces the units that it buys, too.
 
-import rotation { Buying, DateKind, Request, Stagger, plan }
+import rotation { Buying, DateKind, Goal, Request, Stagger, plan }
 import ./helpers { car, car_with_buying, duty_and_standbys, priced }
 
 test "a car's new tires step down a gap apart" {
@@ -32,6 +32,19 @@ test "units with different lives don't drift together" {
   var request = priced(car(5, 4, 1000), 1)
   for at, limit in [600, 500, 900, 750, 420] { request.units[at].limit = limit }
   expect spaces_both_dates(request, each(4, 8, 14), each(DateKind.all))
+}
+
+test "units that can never share a position are spaced, though they wear at different paces" {
+  var request = priced(car(4, 4, 500), 1)
+  request.positions[0].rate = each(10, 11, 13)
+  for at, edit tire in request.units {
+    side = if at % 2 == 0 { "left" } else { "right" }
+    tire.fits = :only(["front {side}", "rear {side}"])
+  }
+
+  goal = Goal.staggered(Stagger { gap: 8, look_ahead: 0, first: :step_downs })
+  planned = plan(Request { ..request, goal })
+  expect planned.step_downs.size >= 20 and planned.smallest_step_down_gap() is some(8..)
 }
 
 test "the largest amounts don't overflow, over many generations" {
