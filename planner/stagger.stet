@@ -8,7 +8,7 @@
 // variations move single units.
 
 import random { Rng }
-import ../inputs { Stagger }
+import ../inputs { DateKind, Stagger }
 import ./biases { Biases }
 import ./run { Run }
 import ./site { Site }
@@ -20,7 +20,7 @@ import ./turns { likely_orders }
 data Expiry { unit: Int, origin: Int, period: Int }
 
 data Spacing {
-  // Earliest first.
+  // Earliest first, with ties in the order of the units.
   expiries: List<Expiry>,
   // The gaps between neighboring expiries that are too narrow, smallest first, and then the gap
   // that was asked for. So a greater list is better, however many units each trial bought.
@@ -42,25 +42,23 @@ pub fn choose_policy(start: Run, stagger: Stagger, periods: Int) -> Policy {
   var rng = random.new(1)
   horizon = periods + min(stagger.look_ahead, Int.max_value() - periods)
   var current_biases = Biases.new(List.filled(state.lives.size, i128(0)), 0)
-  var best = run_trial(start, :even, stagger, horizon)
+  var best = run_trial(start, :even, stagger, horizon, none)
   var current = best
   gap_in_sight = min(stagger.gap, best.first.expiries.last()?.period else 0)
   steps = staircase_steps(site, state.lives, gap_in_sight)
   orders = if stagger.first is :step_downs { likely_orders(site, state) } else { [] }
   tries = stagger.tries else default_tries(site)
   for attempt in 0..tries {
-    if best.first.reaches(stagger.gap) and best.second.reaches(stagger.gap) { break }
+    if best.first.is_apart() and best.second.is_apart() { break }
 
     // These come after the staircases, which may reach the gap without using any unit up so early.
     if orders.get(attempt - steps.size) is some(priorities) {
-      in_turn = run_trial(start, :in_turn(priorities), stagger, horizon)
+      in_turn = run_trial(start, :in_turn(priorities), stagger, horizon, current)
       if in_turn.score() > best.score() { best = in_turn }
       continue
     }
 
-    // The second dates wait their turn, since they'd break the ties that the search depends on.
-    is_first_apart = current.first.reaches(stagger.gap)
-    narrow = if is_first_apart { current.second } else { current.first }
+    narrow = if current.first.is_apart() { current.second } else { current.first }
     biases = if attempt < steps.size {
       staircase(state.lives, steps[attempt])
     } else if start.buyer.may_buy() and attempt > tries / 4 {
@@ -76,17 +74,9 @@ pub fn choose_policy(start: Run, stagger: Stagger, periods: Int) -> Policy {
       Biases.new(varied, clearance)
     }
 
-    trial = run_trial(start, :biased(biases), stagger, horizon)
+    trial = run_trial(start, :biased(biases), stagger, horizon, current)
     if trial.score() > best.score() { best = trial }
-
-    // Taking a tie lets the search cross biases that make no difference by themselves.
-    is_no_worse = if is_first_apart {
-      trial.score() >= current.score()
-    } else {
-      trial.first.gaps >= current.first.gaps
-    }
-
-    if is_no_worse {
+    if trial.is_no_worse(current) {
       current = trial
       current_biases = biases
     }
@@ -104,9 +94,24 @@ fn default_tries(site: Site) -> Int {
 // A greater score is better.
 fn Trial.score(self) -> (List<Int>, List<Int>) { (@first.gaps, @second.gaps) }
 
-fn run_trial(start: Run, take policy: Policy, stagger: Stagger, horizon: Int) -> Trial {
-  var run = Run { ..start, policy }, retirements = List<Expiry>(), step_downs = List<Expiry>()
-  var origins = List.filled_by(start.state.lives.size, unit => unit)
+// Whether the search should move on to this trial. Taking a tie lets it cross biases that make no
+// difference by themselves. The second dates wait their turn, since they'd break those ties.
+fn Trial.is_no_worse(self, other: Trial) -> Bool {
+  if @first.gaps != other.first.gaps { return @first.gaps > other.first.gaps }
+  not @first.is_apart() or @second.gaps >= other.second.gaps
+}
+
+// Stops early if the trial falls behind `rival`, since more dates can only lower its score.
+fn run_trial(
+  start: Run,
+  take policy: Policy,
+  stagger: Stagger,
+  horizon: Int,
+  rival: read Trial?,
+) -> Trial {
+  no_dates = Spacing { expiries: [], gaps: [stagger.gap] }
+  var trial = Trial { policy, first: no_dates, second: no_dates }
+  var run = Run { ..start, policy }, origins = List.filled_by(start.state.lives.size, unit => unit)
   for done in 0..horizon {
     for worn in run.buyer.take_due(run.state.lives) {
       _ = run.renew(worn)
@@ -121,32 +126,39 @@ fn run_trial(start: Run, take policy: Policy, stagger: Stagger, horizon: Int) ->
 
     // A unit that has expired already may have done so years ago. Keeping the next one a gap away
     // from today would only squeeze the rest together.
-    for unit, life in state.lives {
+    for held in state.layout {
+      unit = held else continue
       expiry = Expiry { unit, origin: origins[unit], period: done + 1 }
-      if life < site.least_life[unit] <= before.lives[unit] { retirements.push(expiry) }
-      if life < site.harshest_rate[unit] <= before.lives[unit] { step_downs.push(expiry) }
+      life = state.lives[unit]
+      if life < site.least_life[unit] <= before.lives[unit] {
+        trial.add(:replacements, stagger, expiry)
+      }
+
+      if life < site.harshest_rate[unit] <= before.lives[unit] {
+        trial.add(:step_downs, stagger, expiry)
+      }
     }
+
+    if rival is some(other) and not trial.is_no_worse(other) { break }
   }
 
-  (first, second) = match stagger.first {
-    :replacements => (retirements, step_downs)
-    :step_downs => (step_downs, retirements)
-  }
-
-  Trial { first: Spacing.new(first, stagger.gap), second: Spacing.new(second, stagger.gap), policy }
+  trial
 }
 
-fn Spacing.new(take expiries: List<Expiry>, gap: Int) -> Spacing {
-  var gaps: List<Int> = [gap]
-  for at in 1..expiries.size {
-    apart = expiries[at].period - expiries[at - 1].period
-    if apart < gap { gaps.push(apart) }
+fn Trial.add(edit self, kind: DateKind, stagger: Stagger, expiry: Expiry) {
+  edit spacing = if kind == stagger.first { @first } else { @second }
+  if spacing.expiries.last() is some(last) and expiry.period - last.period < stagger.gap {
+    apart = expiry.period - last.period
+    spacing.gaps.insert(spacing.gaps.partition_point(other => other <= apart), apart)
   }
 
-  Spacing { expiries, gaps: gaps.sorted() }
+  at = spacing.expiries.partition_point(
+    other => (other.period, other.unit) < (expiry.period, expiry.unit)
+  )
+  spacing.expiries.insert(at, expiry)
 }
 
-fn Spacing.reaches(self, gap: Int) -> Bool { @gaps.all(reached => reached == gap) }
+fn Spacing.is_apart(self) -> Bool { @gaps.size == 1 }
 
 // Returns biases that would set the units' lives `step` apart, in the order that they're in now.
 //
