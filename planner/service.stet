@@ -24,7 +24,7 @@ pub fn Service.new(site: Site, state: State, priorities: [Int]) -> Service {
   var layout = copy state.layout, is_spare = List.filled(state.lives.size, true)
   for position, held in state.layout {
     unit = held else continue
-    if site.can_serve(state, unit, position) {
+    if site.has_arrived(unit, state.elapsed) and site.can_serve(unit, state.lives[unit], position) {
       is_spare[unit] = false
     } else {
       layout[position] = none
@@ -34,9 +34,12 @@ pub fn Service.new(site: Site, state: State, priorities: [Int]) -> Service {
   Service { site, state, priorities, layout, is_spare, swaps_left: site.allowance }
 }
 
+// The unit must have arrived. This is the searches' inner loop, so `spares` asks that once instead.
 pub fn Service.can_serve(self, unit: Int, position: Int) -> Bool {
-  @site.can_serve(@state, unit, position)
+  @site.can_serve(unit, @state.lives[unit], position)
 }
+
+pub fn Service.has_arrived(self, unit: Int) -> Bool { @site.has_arrived(unit, @state.elapsed) }
 
 // Whether one position may be given what another holds. It's only left empty in favor of one that's
 // just as harsh, so that passing units along doesn't change which rates are served.
@@ -55,7 +58,9 @@ pub fn Service.store(self) -> Size { @layout.size }
 pub fn Service.spares(self) -> List<Int> {
   var spares = List<Int>()
   for unit, is_spare in @is_spare {
-    if is_spare and @site.is_usable(@state, unit) { spares.push(unit) }
+    if is_spare and not @site.is_worn_out(unit, @state.lives[unit]) and @has_arrived(unit) {
+      spares.push(unit)
+    }
   }
 
   spares
@@ -117,7 +122,10 @@ pub fn Service.try_place(edit self, placements: [Placement]) -> Bool {
     }
 
     unit = held else continue
-    if not is_spare[unit] or not @can_serve(unit, position) { return false }
+    if not is_spare[unit] or not @has_arrived(unit) or not @can_serve(unit, position) {
+      return false
+    }
+
     is_spare[unit] = false
     swaps += @swaps_for(position, unit)
   }

@@ -10,6 +10,7 @@ fn after_trying(units: [Int?]) -> Layout {
       Unit { name: "narrow", limit: 99, fits: :only(["q"]) },
       Unit { name: "tired", limit: 2 },
       Unit { name: "worn out", limit: 1 },
+      Unit { name: "on order", limit: 99, arrives: Date { year: 2027, month: 1, day: 2 } },
     ],
     positions: [
       Position { name: "p", rate: 5, holds: "working" },
@@ -41,5 +42,6 @@ test "a proposal that breaks a rule changes nothing" {
   expect after_trying([2, none, none]) == unchanged  // A misfit.
   expect after_trying([3, none, none]) == unchanged  // Past its limit.
   expect after_trying([0, none, 4]) == unchanged     // Worn out.
+  expect after_trying([0, 5, none]) == unchanged     // Not there yet.
   expect after_trying([1, 2, 0]) == unchanged        // Three swaps.
 }

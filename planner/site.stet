@@ -82,15 +82,14 @@ pub fn Site.add_like(edit self, unit: Int, arrival: Count) {
 // Adds a spare.
 pub fn State.add(edit self, life: Int) { @lives.push(life) }
 
-// Whether a unit can serve the whole of the next period in a position.
-pub fn Site.can_serve(self, state: State, unit: Int, position: Int) -> Bool {
-  @fits[unit][position] and state.lives[unit] >= @rates[position] and @is_usable(state, unit)
+// Whether a unit with this much life left can serve a whole period in a position, once it's there.
+pub fn Site.can_serve(self, unit: Int, life: Int, position: Int) -> Bool {
+  @fits[unit][position] and life >= max(@rates[position], @least_life[unit])
 }
 
-// Whether a unit has arrived, and isn't worn out.
-pub fn Site.is_usable(self, state: State, unit: Int) -> Bool {
-  state.lives[unit] >= @least_life[unit] and state.elapsed >= @arrivals[unit]
-}
+pub fn Site.is_worn_out(self, unit: Int, life: Int) -> Bool { life < @least_life[unit] }
+
+pub fn Site.has_arrived(self, unit: Int, elapsed: Int) -> Bool { elapsed >= @arrivals[unit] }
 
 // Runs for one period in a new layout.
 pub fn State.advance(edit self, site: Site, take layout: Layout) {

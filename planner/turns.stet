@@ -20,7 +20,8 @@ pub fn likely_orders(site: Site, state: State) -> List<List<Int>> {
     for rank, unit in order { priorities[unit] = order.size - rank }
 
     // `hand_over` knows the first turn by its priority, so that mustn't go to scrap.
-    if order.first_where(unit => site.can_serve(state, unit, duty)) is some(first) {
+    present = order.filter(unit => site.has_arrived(unit, state.elapsed))
+    if present.first_where(unit => site.can_serve(unit, state.lives[unit], duty)) is some(first) {
       priorities[first] = order.size + 1
     }
 
@@ -33,7 +34,8 @@ pub fn likely_orders(site: Site, state: State) -> List<List<Int>> {
 pub fn hand_over(edit service: Service) {
   duty = service.site.harshest_first.first() else return
   stand_in = service.layout[duty] else return
-  units = List.filled_by(service.site.fits.size, unit => unit)
+  units =
+    List.filled_by(service.site.fits.size, unit => unit).filter(unit => service.has_arrived(unit))
   next = service.best_spare(units, duty) else panic("the unit that's there can serve")
   if next == stand_in { return }
 
