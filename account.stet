@@ -4,8 +4,9 @@
 // refuses a plan whose new units aren't just those that the dates call for.
 
 import time { Date }
-import ./inputs { Request, Unit }
+import ./inputs { Buying, Request, Unit }
 import ./outputs { Milestone, Purchase }
+import ./rules
 
 pub data Account {
   purchases: List<Purchase> = [],
@@ -16,12 +17,43 @@ pub data Account {
 // How the planner's new units differed from those that are called for.
 pub type Mismatch = too_few | too_many | wrong_unit
 
-// `units` are the request's, and then the new ones. `dates` are those of the services, up to the
-// plan's end or the lead time's, whichever is later.
+// `units` are the request's, and then the new ones.
 pub fn record(request: Request, units: [Unit], dates: [Date], due: [Milestone]) -> Account {
+  proved require rules.are_service_dates(request, dates), rules.are_listed_once(due)
+  proved require rules.are_units_distinct(units),
+    units.size >= request.units.size,
+    units[..request.units.size] == request.units
+  claim if succeeds {
+    rules.buys_by_the_rules(
+      request, units, due, result.purchases, result.total_cost, result.passed_over,
+    )
+  }
+
+  account = if request.buying is some(buying) {
+    settle(request, buying, units, dates, due)
+  } else {
+    Account {}
+  }
+
+  if units.size != request.units.size + account.purchases.size { fail Mismatch.too_many }
+  account
+}
+
+fn settle(
+  request: Request,
+  buying: Buying,
+  units: [Unit],
+  dates: [Date],
+  due: [Milestone],
+) -> Account {
+  proved require request.buying == buying, rules.are_service_dates(request, dates)
+  proved require rules.are_listed_once(due), rules.are_units_distinct(units)
+  claim if succeeds { result.settles(request, buying, units, due) }
+
   var account = Account {}
-  for milestone in due {
-    buying = request.buying else break
+  for at, milestone in due {
+    invariant account.settles(request, buying, units, due[..at])
+
     worn = units.first_where(unit => unit.name == milestone.unit) else panic("it's a unit's date")
     price = worn.renewal_price(buying.due, request.positions) else continue
     if not buying.can_afford(account.total_cost, price) {
@@ -46,6 +78,22 @@ pub fn record(request: Request, units: [Unit], dates: [Date], due: [Milestone]) 
     account.total_cost += price
   }
 
-  if units.size != request.units.size + account.purchases.size { fail Mismatch.too_many }
   account
+}
+
+spec fn Account.settles(
+  self,
+  request: Request,
+  buying: Buying,
+  units: [Unit],
+  due: [Milestone],
+) -> Bool {
+  @total_cost == @purchases.sum(purchase => purchase.price)
+    and @total_cost <= (buying.budget else @total_cost)
+    and rules.buys_only_for_due(request, buying, due, @purchases)
+    and rules.settles_each_due(buying, request.positions, units, due, @purchases, @passed_over)
+    and rules.passes_over_only_unaffordable(buying, units, due, @total_cost, @passed_over)
+    and every at, purchase in @purchases {
+      units.get(request.units.size + at) is some(new) and rules.is_bought_by(purchase, units, new)
+    }
 }

@@ -67,3 +67,8 @@ pub proof fn ends_rise(request: Request, periods: [Period]) {
   require rules.follows_calendar(request, periods)
   claim rules.are_in_order(periods)
 }
+
+pub proof fn reaches_service(start: Date, interval: Interval, periods: Int, date: Date) {
+  require rules.is_service_date(start, interval, periods, date)
+  claim rules.is_reached_after(start, interval, periods, date)
+}

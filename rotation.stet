@@ -109,6 +109,19 @@ pub fn plan(request: Request) -> Plan fails Problem {
     )
   }
 
+  claim if succeeds { rules.are_units_distinct(result.units) }
+  claim if succeeds { rules.waits_for_purchases(result.periods, result.purchases) }
+  claim if succeeds {
+    rules.buys_by_the_rules(
+      request,
+      result.units,
+      if request.buying?.due == :replacements { result.replacements } else { result.step_downs },
+      result.purchases,
+      result.total_cost,
+      result.passed_over,
+    )
+  }
+
   // The search ends, and its layouts pass the ledger's checks.
   claim terminates
   claim ledger.record never failed

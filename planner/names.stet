@@ -69,3 +69,21 @@ pub proof fn allowed_is_legal(
     site.wear_in(layout, index) == rules.wear_in(request.positions, names, unit.name)
   }
 }
+
+// A unit with a new name is in none of the layouts so far, so it hasn't worn, and they stay legal.
+pub proof fn spare_changes_nothing(
+  before: Request,
+  after: Request,
+  new: Unit,
+  dates: [Date],
+  layouts: [List<Text?>],
+) {
+  require after == (Request { ..before, units: after.units }), after.units == before.units + [new]
+  require every unit in before.units { unit.name != new.name }
+  require rules.are_legal(before, dates, layouts)
+  claim rules.are_legal(after, dates, layouts)
+  claim rules.wear_from(after, layouts) == rules.wear_from(before, layouts) + [new.wear]
+
+  prove every layout in layouts { not layout.has(new.name) }
+  prove every layout in layouts { rules.wear_in(before.positions, layout, new.name) == 0 }
+}

@@ -1,6 +1,7 @@
 // Chooses the layout for each period in turn, and buys units as they fall due.
 
 import time { Date }
+import ../calendar
 import ../inputs { Request, Unit }
 import ../rules
 import ../shortages { Prices }
@@ -18,16 +19,14 @@ pub data Schedule {
   prices: List<Prices?>,
 }
 
-// `dates` are those of the services, up to the plan's end or the lead time's, whichever is later.
 pub fn choose(request: Request, dates: [Date]) -> Schedule {
   proved require rules.is_well_named(request.units, request.positions)
-  proved require dates.size == max(request.periods, request.lead_time()) + 1
-  proved require every at, date in dates {
-    rules.is_service_date(request.start, request.interval, at, date)
-  }
-
+  proved require rules.are_service_dates(request, dates)
   claim result.layouts.size == request.periods and result.prices.size == request.periods
   claim rules.are_legal(request.with_units(result.units), dates, result.layouts)
+  claim rules.are_units_distinct(result.units)
+  claim result.units.size >= request.units.size
+    and result.units[..request.units.size] == request.units
 
   var run = Run.new(request), stocked = copy request
   if request.goal is :staggered(stagger) {
@@ -35,9 +34,10 @@ pub fn choose(request: Request, dates: [Date]) -> Schedule {
   }
 
   var layouts = List<List<Text?>>(), prices = List<Prices?>()
-  buy(edit run, edit stocked, request.units.size, dates)
-  for date in dates[..request.periods] {
-    invariant names.is_state_after(stocked, layouts, run.state)
+  buy(edit run, edit stocked, request, dates, layouts)
+  for at, date in dates[..request.periods] {
+    invariant layouts.size == at and prices.size == at
+    invariant is_in_step(run, stocked, request, dates, layouts)
 
     layout = next_layout(run.site, run.state, run.policy)
     named = names.names_in(stocked.units, layout)
@@ -45,7 +45,7 @@ pub fn choose(request: Request, dates: [Date]) -> Schedule {
     layouts.push(named)
     prices.push(if layout.has(none) { next_prices(run.site, run.state) } else { none })
     run.state.advance(run.site, layout)
-    buy(edit run, edit stocked, request.units.size, dates)
+    buy(edit run, edit stocked, request, dates, layouts)
   }
 
   // Units that were bought after a service had no part in it.
@@ -56,12 +56,50 @@ pub fn choose(request: Request, dates: [Date]) -> Schedule {
   Schedule { units: stocked.units, layouts, prices }
 }
 
-// Adds a new unit, to both the run and the request, for each that has just fallen due. The request
-// began with `given` units.
-fn buy(edit run: Run, edit stocked: Request, given: Int, dates: [Date]) {
+// Adds a new unit, to both the run and `stocked`, for each that falls due after these layouts.
+fn buy(
+  edit run: Run,
+  edit stocked: Request,
+  request: Request,
+  dates: [Date],
+  layouts: [List<Text?>],
+) {
+  proved require rules.are_service_dates(request, dates),
+    is_in_step(run, stocked, request, dates, layouts)
+  claim is_in_step(run, stocked, request, dates, layouts)
+
   for worn in run.buyer.take_due(run.state.lives) {
-    arrives = dates[run.renew(worn)]
-    name = names.next_name(stocked.units, stocked.units.size - given)
-    stocked.units.push(Unit { ..stocked.units[worn], name, wear: 0, arrives })
+    invariant is_in_step(run, stocked, request, dates, layouts)
+
+    spec before = stocked
+    arrival = run.renew(worn)
+    name = names.next_name(stocked.units, stocked.units.size - request.units.size)
+    stocked.units.push(Unit { ..stocked.units[worn], name, wear: 0, arrives: dates[arrival] })
+    proof calendar.reaches_service(request.start, request.interval, arrival, dates[arrival])
+    proof names.spare_changes_nothing(
+      before,
+      stocked,
+      stocked.units[before.units.size],
+      dates,
+      layouts,
+    )
   }
+}
+
+// Whether `stocked` is the request with some new units, and the run is where these layouts leave
+// it.
+spec fn is_in_step(
+  run: Run,
+  stocked: Request,
+  request: Request,
+  dates: [Date],
+  layouts: [List<Text?>],
+) -> Bool {
+  stocked == (Request { ..request, units: stocked.units })
+    and stocked.units.size >= request.units.size
+    and stocked.units[..request.units.size] == request.units
+    and rules.are_units_distinct(stocked.units)
+    and run.site.describes(stocked)
+    and names.is_state_after(stocked, layouts, run.state)
+    and rules.are_legal(stocked, dates, layouts)
 }
