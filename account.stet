@@ -54,7 +54,8 @@ fn settle(
   for at, milestone in due {
     invariant account.settles(request, buying, units, due[..at])
 
-    worn = units.first_where(unit => unit.name == milestone.unit) else panic("it's a unit's date")
+    owned = units[..request.units.size + account.purchases.size]
+    worn = owned.first_where(unit => unit.name == milestone.unit) else fail Mismatch.too_many
     price = worn.renewal_price(buying.due, request.positions) else continue
     if not buying.can_afford(account.total_cost, price) {
       account.passed_over.push(milestone)
@@ -65,7 +66,7 @@ fn settle(
     ordered = max(elapsed - buying.lead_time, 0)
     arrives = dates[ordered + buying.lead_time]
 
-    new = units.get(request.units.size + account.purchases.size) else fail Mismatch.too_few
+    new = units.get(owned.size) else fail Mismatch.too_few
     if new != (Unit { ..worn, name: new.name, wear: 0, arrives }) { fail Mismatch.wrong_unit }
     account.purchases.push(Purchase {
       name: new.name,
@@ -94,6 +95,7 @@ spec fn Account.settles(
     and rules.settles_each_due(buying, request.positions, units, due, @purchases, @passed_over)
     and rules.passes_over_only_unaffordable(buying, units, due, @total_cost, @passed_over)
     and every at, purchase in @purchases {
-      units.get(request.units.size + at) is some(new) and rules.is_bought_by(purchase, units, new)
+      units.get(request.units.size + at) is some(new)
+        and rules.is_bought_by(purchase, units[..request.units.size + at], new)
     }
 }

@@ -12,6 +12,7 @@ import ./outputs
 import ./planner/schedule
 import ./rules
 import ./shortages
+import ./supply
 
 pub type Request = inputs.Request
 pub type Unit = inputs.Unit
@@ -122,6 +123,10 @@ pub fn plan(request: Request) -> Plan fails Problem {
     )
   }
 
+  claim if succeeds and rules.is_well_supplied(request) {
+    every period in result.periods { period.shortages.is_empty() }
+  }
+
   // The search ends, and its layouts pass the ledger's checks.
   claim terminates
   claim ledger.record never failed
@@ -154,6 +159,14 @@ pub fn plan(request: Request) -> Plan fails Problem {
     request, stocked.units, dates, due,
   ) catch mismatch {
     panic("the planner bought the wrong units: {mismatch.name}")
+  }
+
+  prove every at, period in periods {
+    if rules.is_well_supplied(request) { period.shortages.is_empty() }
+  } by {
+    supply.is_never_short(
+      request, stocked, periods, step_downs, purchases, total_cost, passed_over, at,
+    )
   }
 
   Plan {

@@ -461,19 +461,21 @@ pub spec fn are_as_full_as_possible(request: Request, periods: [Period]) -> Bool
 }
 
 // Whether `units` are the ones that were given, and then a new one for each purchase, with the same
-// limit, fit and price as the unit that it's for.
+// limit, fit and price as the earlier unit that it's for.
 pub spec fn adds_purchases(given: [Unit], purchases: [Purchase], units: [Unit]) -> Bool {
   units.size == given.size + purchases.size
     and units[..given.size] == given
-    and every at, purchase in purchases { is_bought_by(purchase, units, units[given.size + at]) }
+    and every at, purchase in purchases {
+      is_bought_by(purchase, units[..given.size + at], units[given.size + at])
+    }
 }
 
-pub spec fn is_bought_by(purchase: Purchase, units: [Unit], new: Unit) -> Bool {
+pub spec fn is_bought_by(purchase: Purchase, earlier: [Unit], new: Unit) -> Bool {
   new.name == purchase.name
     and new.wear == 0
     and new.arrives == purchase.arrives
     and new.price == purchase.price
-    and any worn in units {
+    and any worn in earlier {
       worn.name == purchase.for_unit
         and worn.limit == new.limit
         and worn.fits == new.fits
@@ -594,4 +596,19 @@ pub spec fn waits_for_purchases(periods: [Period], purchases: [Purchase]) -> Boo
       if period.layout.has(purchase.name) { purchase.arrives <= period.start }
     }
   }
+}
+
+// Whether buying is at step-downs, with no lead time, no budget and a swap for each position, and
+// each position starts with a priced unit that fits it and hasn't stepped down.
+pub spec fn is_well_supplied(request: Request) -> Bool {
+  request.buying == (Buying { lead_time: 0, budget: none, due: :step_downs })
+    and request.swaps_per_service >= request.positions.size
+    and every position in request.positions {
+      any unit in request.units {
+        position.holds == unit.name
+          and unit.price is not none
+          and is_allowed(unit, position)
+          and not has_stepped_down(request.positions, unit, unit.wear)
+      }
+    }
 }
