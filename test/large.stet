@@ -1,6 +1,6 @@
 // Plans large sites of several shapes, and checks that each plan meets its goal.
 
-import rotation { Fit, Plan, Position, Request, Stagger, Unit }
+import rotation { Buying, Fit, Plan, Position, Request, Stagger, Unit }
 import time { Date }
 
 // Every third unit fits only every other position.
@@ -66,6 +66,8 @@ fn main() {
   check_step_downs()
   check_long_chain()
   check_scarce_units()
+  check_buying()
+  check_staggered_buying()
 }
 
 fn check_goals() {
@@ -122,5 +124,45 @@ fn check_scarce_units() {
         panic("the wrong positions are empty in period {at}")
       }
     }
+  }
+}
+
+fn priced(take request: Request, lead_time: Int) -> Request {
+  for edit unit in request.units { unit.price = 1_000_000_000_000 }
+  Request { ..request, buying: Buying { lead_time } }
+}
+
+fn check_buying() {
+  plan = timed("buying, 150 units", priced(site(150, 100, 20, 1000), 2))
+
+  // Even wear has a whole generation give out at once, which takes a few services of 20 swaps.
+  short = plan.periods.filter(period => not period.shortages.is_empty())
+  if short.any(period => period.swaps.size < 20) { panic("a shortage with swaps to spare") }
+  if plan.purchases.size < 300 or plan.purchases.size != plan.step_downs.size {
+    panic("each step-down should have a purchase")
+  }
+}
+
+// New units that fit anywhere.
+fn like_units(units: Int, limit: Int, rates: [Int], swaps: Int, periods: Int) -> Request {
+  var request = site(units, rates.size, swaps, periods)
+  for edit unit in request.units { unit = Unit { name: unit.name, limit } }
+  for at, edit position in request.positions { position.rate = rates[at] }
+  request
+}
+
+fn check_staggered_buying() {
+  check_spaced("a car", priced(like_units(5, 60_000, [4000, 4000, 2000, 2000], 4, 100), 1), 3)
+  check_spaced("3 pumps", priced(like_units(3, 20_000, [500, 2, 2], 2, 400), 6), 36)
+}
+
+fn check_spaced(label: Str, request: Request, gap: Int) {
+  began = Clock.monotonic()
+  goal = rotation.Goal.staggered(Stagger { gap, first: :step_downs })
+  plan = timed("staggered buying, {label}", Request { ..request, goal })
+  if Clock.monotonic() - began >= 10s { panic("that should take less than 10 seconds") }
+  if plan.first_shortage() is some(date) { panic("a shortage on {date}") }
+  if (plan.smallest_step_down_gap() else 0) < gap {
+    panic("two units step down too close together")
   }
 }

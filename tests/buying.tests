@@ -129,3 +129,28 @@ test "a car is kept running, with each tire ordered one service before it's need
     )
   }
 }
+
+// This follows README.md's steps.
+test "planning again with an order outstanding doesn't buy it twice" {
+  request = Request {
+    ..one_position(lead_time: 3),
+    periods: 10,
+    buying: Buying { lead_time: 3, budget: 300 },
+  }
+
+  first = plan(request)
+  done = each(1..6)
+  var again = Request { ..request, start: first.periods[done].start, periods: 10 - done }
+  placed = first.purchases.filter(purchase => purchase.ordered < again.start)
+  again.units = copy first.units[..1 + placed.size]
+  for at, edit owned in again.units {
+    owned.wear = first.periods[done - 1].wear[at]
+    if placed.any(purchase => purchase.for_unit == owned.name) { owned.price = none }
+  }
+
+  again.positions[0].holds = first.periods[done - 1].layout[0]
+  again.buying = Buying { lead_time: 3, budget: 300 - placed.sum(purchase => purchase.price) }
+  second = plan(again)
+  expect placed + second.purchases == first.purchases
+  expect second.periods == first.periods[done..]
+}
