@@ -62,17 +62,10 @@
   A rate is for one period, whatever the month's length.
 - With fewer swaps than positions, a rotation of three or more units may be missed, and one that takes
   more swaps than a service has isn't spread over several just to even out the wear.
-- A unit can serve from the first service on or after its arrival, and fitting it is a swap. A request
-  is refused if a position holds one that arrives after the start.
-- With buying, each priced unit that falls due gets one new unit like it, which falls due in its turn.
-  The old one may serve on until it's worn out. If a new one would already be due, nothing is bought,
-  and the unit isn't listed as passed over.
-- A purchase is ordered one lead time before the due date, or on the start if that's later, and
-  arrives one lead time after its order. Both are service dates, so with monthly services from January
-  31, an order on February 28 with a lead time of 1 arrives on March 31.
-- Units are taken as they fall due, with ties in unit order. One that the remaining budget doesn't
-  cover is passed over for good, and a cheaper one may still be bought.
-- New units are named "new 1", "new 2" and so on, skipping my units' names, and follow mine in the
-  order bought. Their dates count toward the gaps, and both goals cover them.
-- A stagger goes on buying through its look-ahead, from what's left of the budget. None of that is
-  listed or counted in the total.
+- A unit that gets nothing because a new one would already be due isn't listed as passed over.
+- Units that fall due on one date are taken in unit order: mine, and then the new ones as bought.
+- A purchase is ordered and arrives on service dates. So with monthly services from January 31, an
+  order on February 28 with a lead time of 1 arrives on March 31.
+- What a stagger buys in its look-ahead comes from what's left of the budget, but isn't listed or
+  counted in the total.
+- A stagger may put a new unit to work ahead of older ones, which then go on waiting or standing by.

@@ -3,7 +3,8 @@
 A Stet package that plans how interchangeable units, such as tires, pumps or filters, rotate through
 positions that wear them at different rates. It can even out their wear, or stagger it so that they
 don't wear out together. You get the swaps for each service, the projected wear, any shortages and
-the dates when units become unfit for their harshest work and when they need replacing.
+the dates when units become unfit for their harshest work and when they need replacing. It can also
+buy new units as it goes, and tell you what to order, when, and what that costs.
 
 Add it to your project with `stet add PATH/TO/THIS/FOLDER parts/rotation`.
 
@@ -46,32 +47,37 @@ demo/main.stet plans a plant's pumps both ways, and prints each plan as a table.
 
 Each period begins with a service. Wear is a whole number from 0 to 10^15, in any measure. Building
 a request with a number that's out of range panics, so check one from outside first. Use
-`Wear.of(n)` for wear, `Positive.of(n)` for an interval or a gap, and `Count.of(n)` for the others,
-which may be 0.
+`Wear.of(n)` for wear, `Price.of(n)` for a price, `Positive.of(n)` for an interval or a gap, and
+`Count.of(n)` for the others, which may be 0.
 
 | Field | Meaning |
 |-|-|
-| `units` | Each has a `name`, a `limit`, its `wear` so far, and where it `fits`: `:anywhere`, or `:only(["front left", "rear left"])`. |
+| `units` | Each has a `name`, a `limit`, its `wear` so far, and where it `fits`: `:anywhere`, or `:only(["front left", "rear left"])`. It may have a `price`, from 0 to 10^12, and if it's on order, the date when it `arrives`. It can serve from the first service on or after that. |
 | `positions` | Each has a `name`, the `rate` of wear for one period, and the unit that it `holds` now, if any. The other units are spares, which don't wear. |
 | `swaps_per_service` | How many units may be put into a position. **Fitting a spare is one swap, and exchanging two working units is two.** Taking a unit out is free. |
 | `start`, `interval`, `periods` | The first service's date, `:days(n)` or `:months(n)` between services, and how many periods to plan. |
 | `goal` | `:even` sends the units with the most life left to the harshest positions. `:staggered(Stagger { gap })` aims for at least `gap` periods between one unit wearing out and the next. With `first: :step_downs`, it spaces the step-downs first. |
+| `buying` | Off if it's left out. See [Buying](#buying). |
 
 `plan` fails with a `Problem` if a name is repeated or unknown, if two positions hold the same unit,
-or if the plan would end after the year 9999.
+if one holds a unit that arrives after the start, or if the plan would end after the year 9999. So
+does a lead time that would run from the start past that year.
 
 ## The plan
 
 | Field or method | Meaning |
 |-|-|
-| `periods` | Each has its `start` and `end`, its service's `swaps` and `removals`, the `layout` that results, the names of empty positions in `shortages`, and each unit's `wear` at its end. `layout` and `wear` are in the order of the request's positions and units. |
+| `periods` | Each has its `start` and `end`, its service's `swaps` and `removals`, the `layout` that results, the names of empty positions in `shortages`, and each unit's `wear` at its end. `layout` is in the order of the request's positions, and `wear` in that of the plan's `units`. |
+| `units` | Your units as you gave them, and then any new ones, in the order bought. |
 | `replacements` | Each unit that wears out during the plan, and the date. A unit is worn out when it can't serve another whole period in any wearing position that it fits. |
-| `step_downs` | Each unit that steps down, and the date. That's when it can't serve another whole period in the harshest position that it fits. It still serves in gentler ones. Both lists come earliest first, with ties in the order of your units. |
+| `step_downs` | Each unit that steps down, and the date. That's when it can't serve another whole period in the harshest position that it fits. It still serves in gentler ones. Both lists come earliest first, with ties in the order of `units`. |
+| `purchases`, `total_cost` | Each new unit's `name`, the unit that it's for (`for_unit`), the dates when it's `ordered` and `arrives`, and its `price`. The total is their sum. |
+| `passed_over` | Each unit that got no new one because too little of the budget was left, and its due date. |
 | `first_shortage()` | The first date on which a position is empty. This can come before any replacement. |
 | `smallest_gap()` | The fewest periods between two replacements, or none if there aren't two. A date on the plan's start doesn't count. |
 | `smallest_step_down_gap()` | The same for step-downs. |
 
-The plan uses only the units that you gave it. When you buy one, add it and plan again.
+Unless buying is on, the plan uses only the units that you gave it.
 
 Both goals are best effort. Each service first fills as many positions as it can, then moves any
 shortages to the gentlest positions that it can. If it would take more swaps to do better, it makes
@@ -90,6 +96,65 @@ next may come sooner than the gap. The same goes for step-downs.
 A car's plan takes under a second. For even wear over 350 periods, 300 units take about 8 seconds
 and 600 take a minute. Staggering runs the plan ahead up to 200 times on a large site, which for 60
 units takes about 10 seconds. `Stagger`'s `tries` and `look_ahead` set how much work it does.
+
+## Buying
+
+Give the units prices and turn on `buying`, and the site keeps running. With the car above, and
+`Buying` added to the import:
+
+```stet
+var running = Request { ..car, buying: Buying { lead_time: 1, budget: 1000 } }
+for edit tire in running.units { tire.price = 150 }
+
+budgeted = rotation.plan(running)
+for order in budgeted.purchases {
+  Console.print("{order.ordered}: order {order.name} for {order.for_unit}, at {order.price}")
+}
+
+Console.print("That's {budgeted.total_cost} in all")
+for due in budgeted.passed_over { Console.print("There's no money for {due.unit} on {due.date}") }
+```
+
+| `Buying`'s field | Meaning |
+|-|-|
+| `lead_time` | The periods from an order to its arrival, or 0 if it's left out. |
+| `budget` | The most to spend over the whole plan. There's no limit if it's left out. |
+| `due` | A unit falls due on its step-down date, unless this is `:replacements`. |
+
+When a priced unit falls due, one new unit is bought for it, with the same limit, fit and price.
+It's named "new 1", "new 2" and so on, skipping your names, and falls due in its turn. The old one
+may serve on until it's worn out. Nothing is bought if a new one would already be due.
+
+The order is placed one lead time ahead, so that it arrives on the due date. If that would be before
+the start, it's placed on the start and arrives late. Units are taken as they fall due. One that the
+remaining budget doesn't cover is passed over for good, though a cheaper one may still be bought.
+
+**Nothing is ordered for a unit that falls due after the plan's end,** even if its order date would
+be within the plan. To see every order that you'll place in five years, plan for five years and one
+lead time.
+
+Under even wear, a whole generation falls due at about the same time. If a service has too few swaps
+to fit all the new units, positions stay empty until later ones do.
+
+Both goals cover new units, and their dates count toward the gaps. A stagger goes on buying through
+its look-ahead, so it spaces later generations too. In the long run units can't fall due further
+apart, on average, than the site uses them up, which for this car is every 5 periods. Units that
+share no positions are harder to keep apart, and may fall short of a gap that's possible.
+
+With buying, a staggered car takes under a second if its gap is easy to reach, and up to about 10
+seconds if it isn't. 60 units take up to a minute. The site no longer runs down, so a trial may run
+for the whole `look_ahead`: don't use a huge one to mean "forever".
+
+### Planning again with an order outstanding
+
+1. Add the unit that's on order, with its `price` and the date when it `arrives`. The last plan's
+   `units` has it in just that form. No position may hold it until then.
+2. **Take the `price` off the unit that it's for,** or another will be bought for that one. Do so
+   for any unit that has had its new one, for as long as you list it.
+3. Take what you've ordered off the `budget`.
+
+A unit that was passed over is due on the new plan's start, and is considered again if it keeps its
+price.
 
 ## If you have a standby
 
@@ -111,7 +176,7 @@ and if the standbys' rates differ, another may do slightly better.
 
 The claims are at the top of `plan` in rotation.stet, and rules.stet defines their terms.
 
-For every plan that's returned:
+For every plan that's returned, with any new units counted like your own:
 - A unit's projected wear is exactly its starting wear plus the rates of the positions it served.
 - The shortages are exactly the empty positions.
 - The swaps and removals are exactly the changes from one layout to the next.
@@ -124,26 +189,41 @@ For every plan that's returned:
 - `first_shortage` is the start of the first period that has one.
 - `smallest_gap` is the fewest periods between any two replacements after the start, and
   `smallest_step_down_gap` is the same for step-downs. Each is none just when there aren't two.
+- `units` has yours, unchanged, and then one for each purchase, and no two have the same name.
+- The total is exactly the sum of the purchases, and never over budget. With buying off, nothing is
+  bought or passed over.
+- Each purchase is for a unit that falls due, and no two are for the same one. It's ordered one lead
+  time before the due date, or on the start if that's later, and arrives one lead time after that.
+- Each priced unit that falls due is either bought for or passed over, unless a new one would
+  already be due. One that's passed over costs more than the finished plan leaves of the budget.
+- Buying at step-downs, with no lead time, no budget and a swap for each position, no position is
+  ever empty if each starts with a priced unit that fits it and hasn't stepped down.
 
-It's also proved that `plan` refuses a request just when it has a naming problem or would end after
-the year 9999, and that it never loops forever. That sets no limit on how long it takes, and doesn't
-rule out a panic.
+The last four rest on the checks below, since they're about plans that pass them.
+
+It's also proved that `plan` refuses a request just when it has a naming problem, a position holds a
+unit that hasn't arrived, or the plan or its lead time would end after the year 9999, and that it
+never loops forever. That sets no limit on how long it takes, and doesn't rule out a panic.
 
 **Checked on every call,** with a proof that no plan is returned unless it passes:
 - No unit is in two positions at once, or in one that it doesn't fit.
 - No service has more swaps than the allowance.
-- No unit serves past its limit, or is in any position on or after its replacement date.
+- No unit serves past its limit, or is in any position before it arrives, or on or after its
+  replacement date.
 - No service leaves more positions empty than any other layout that keeps those three rules would.
   This is about each service as it finds the units, and not about what earlier ones could have done.
+- The new units match the purchases. Each has no wear, its purchase's arrival date, and the limit,
+  fit and price of the unit that it's for.
 
 The first three are checked on each move that the search proposes, and a move that breaks one is
 dropped. It's proved that what's left passes a second check against your own request, so such a
 move can't cause a panic there. The fourth is checked on the finished plan, from evidence that the
-search supplies, and `plan` panics if that fails.
+search supplies. The fifth is checked by working out the purchases again from the finished plan's
+dates. `plan` panics if either fails.
 
 **Only tested:**
-- That `plan` doesn't panic, which it would if the shortage check failed, or if the search had a bad
-  index, an overflow or a broken assumption. The tests use extreme amounts, random sites of many
+- That `plan` doesn't panic, which it would if either of those checks failed, or if the search had a
+  bad index, an overflow or a broken assumption. The tests use extreme amounts, random sites of many
   shapes with up to 120 positions, and a few fixed ones with up to 500.
 - That the positions left empty are the gentlest possible, under either goal. Random sites of up to
   24 positions are compared with a separate model, which is itself compared with every layout of
@@ -154,8 +234,14 @@ search supplies, and `plan` panics if that fails.
   fresher units harsher positions. This is compared with every layout of small sites.
 - How even the wear is with fewer swaps, and how well replacements and step-downs are spaced.
 - That the dates which you put first are never closer, up to the gap that you asked for, than in an
-  even plan that runs until the last of them.
+  even plan that runs until the last of them. With buying, that's over the plan and its look-ahead
+  together, against an even plan with the same buying.
 - That with step-downs first, one duty position and standbys, a plan reaches the gap that running
   the pumps in turn would. Random sites of up to 7 pumps, whose standbys have one rate, are compared
-  with a separate model. Mixed rates, one swap and 20 pumps have a few fixed cases.
-- Which naming problem is reported, and the order of units that are listed on one date.
+  with a separate model, with and without buying. Mixed rates, one swap and 20 pumps have a few
+  fixed cases.
+- That the budget goes to units in the order that they fall due, that the purchases and the units
+  passed over are listed in that order, and the new units' names. Random sites are compared with a
+  separate model.
+- Which problem is reported, other than ending too late, and the order of units that are listed on
+  one date.
