@@ -31,7 +31,6 @@ pub proof fn is_never_short(
   date = periods[at].start
   layout = successors(request.positions, purchases, date)
   wear = rules.latest_wear(stocked, periods[..at])
-  prove request.start <= date
   successors_are_latest(request, stocked.units, purchases, date, purchases.size)
   prove every index, unit in stocked.units {
     if is_latest(request.positions, purchases, date, unit) {
@@ -111,7 +110,6 @@ proof fn successors_are_latest(
   if count == 0 { return }
   successors_are_latest(request, units, purchases, date, count - 1)
   new = units[request.units.size + count - 1]
-  prove every purchase in purchases[..count] { purchase.for_unit != new.name }
   prove not successors(request.positions, purchases[..count - 1], date).has(new.name)
 }
 

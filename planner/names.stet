@@ -85,5 +85,4 @@ pub proof fn spare_changes_nothing(
   claim rules.wear_from(after, layouts) == rules.wear_from(before, layouts) + [new.wear]
 
   prove every layout in layouts { not layout.has(new.name) }
-  prove every layout in layouts { rules.wear_in(before.positions, layout, new.name) == 0 }
 }
