@@ -1,10 +1,11 @@
 # Notes
 
 ## Open questions
-- When does a unit step down if it's too worn for its harshest position before it even arrives? That
-  can be one of mine that's on order, or a new one that's bought at replacement dates and only has
-  the life for gentler positions. For now it's on the plan's start, like any other unit that begins
-  that way, so it counts toward neither gap. Its arrival date is the other choice.
+- Between rotations, should a position wait empty rather than have a working unit moved for it? You
+  asked that a unit only move up, to a position that no spare can fill. But if the spare doesn't fit
+  the empty position, it may take a move across or down to make room for it, and rules 4 and 13 say
+  that the position is filled. For now those rules win, at just the services where they clash.
+  Otherwise the position would be empty until the next rotation, and both would need an exception.
 
 ## Rules that must always hold
 1. A unit is never in two positions at once, or in a position that it doesn't fit.
@@ -20,15 +21,25 @@
 9. Each gap is the true smallest between its listed dates after the start.
 10. Whichever dates I put first are never closer, up to the gap that I asked for, than an even plan
     would have them, in a plan that runs until the last of them. With buying, that's over the plan
-    and its look-ahead together, against an even plan with the same buying.
+    and its look-ahead together, against an even plan with the same buying. The even plan has the
+    same rotations.
 11. No unit serves before it arrives, and no purchase arrives sooner than the lead time after its
     order.
 12. The total is exactly the sum of the purchases, and never over budget. Nothing is bought twice for
     one unit, or for one that isn't due.
 13. Buying at step-downs, with no lead time, no budget and a swap for each position, I'm never short
     if each position starts with a priced unit that fits it and hasn't stepped down.
+14. Between rotations, a service that finds every position holding a unit that can serve there has no
+    work at all.
+15. With rotations 1 apart, every service is a rotation, and the setting costs no time.
 
 ## Other rules
+- Rotations are a whole number of services apart, which is 1 if I leave it out, and the first service
+  is one. Wear, dates, gaps and lead times go by periods.
+- Between rotations, a unit that can't serve another period where it is comes out, and is a spare at
+  once. Empty positions are filled from the spares, harshest first, and the goal chooses among them.
+  Any other unit stays, unless it moves up to a harsher position that no spare can fill, or rule 4
+  needs it moved. It's never changed for a spare.
 - One swap puts one unit into one position, so with one swap and no spare, nothing is ever rotated.
 - Taking a unit out and leaving its position empty isn't a swap, however many reach their limits at
   once. Otherwise the allowance could force a unit past its limit.
@@ -38,6 +49,8 @@
   fits.
 - A unit steps down when its wear, plus the highest rate among the positions that it fits (0 if it
   fits none), is over its limit. It still serves in gentler positions.
+- A unit that's too worn for its harshest position before it arrives steps down on the plan's start.
+  That goes for one of mine that's on order, and for a new one that's bought at replacement dates.
 - Staggering spaces the dates that I put first, which are the replacements unless I choose the
   step-downs. It makes their narrowest gap as wide as it can, up to the gap asked for, and then the
   next narrowest. The other dates are spaced as far as that allows.
@@ -47,7 +60,7 @@
 - Staggering may bring the first shortage forward, since it uses some units up early, and a gap may
   come out wider than was asked for. Four tires that would all last 80 periods go short after 64 when
   they're spaced 8 apart.
-- Under either goal, a service fills as many positions as it can, then as many as it can of the
+- Under either goal, a rotation fills as many positions as it can, then as many as it can of the
   harshest rate, then of the next, and only then evens or staggers the wear. So one harshest position
   comes before two others whose rates would add up to more, and a working unit may be moved to it. A
   position is never left empty to save a unit for later.
