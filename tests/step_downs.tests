@@ -1,5 +1,5 @@
-import rotation { Fit, Goal, Plan, Request, Stagger, StepDown, plan }
-import ./helpers { car, daily, dates, duty_and_standbys, position, unit }
+import rotation { Buying, Fit, Goal, Plan, Request, Stagger, StepDown, plan }
+import ./helpers { car, daily, dates, duty_and_standbys, on, position, priced, unit }
 import ./model
 import ./sites { random_site }
 
@@ -59,6 +59,16 @@ test "a unit has stepped down at the start if it would go over its limit, and no
   expect dates(planned.step_downs) == "a 2027-01-01, d 2027-01-01"
   expect dates(planned.replacements) == "d 2027-01-01"
   expect planned.smallest_gap() is none and planned.smallest_step_down_gap() is none
+}
+
+test "a unit that's too worn before it arrives steps down on the start, be it mine or a new one" {
+  positions = [position("p", 4), position("q", 1, "a")]
+  var request = daily([unit("a", 3), unit("b", 10, wear: 7)], positions, 2, 3)
+  request.units[1].arrives = on("01-20")
+  planned = plan(priced(request, 7, Buying { due: :replacements }))
+  expect planned.purchases.map(new => new.arrives) == [on("01-04")]
+  expect dates(planned.step_downs) == "a 2027-01-01, b 2027-01-01, new 1 2027-01-01"
+  expect planned.smallest_step_down_gap() is none
 }
 
 test "a unit that fits nowhere only steps down if it's past its limit" {
