@@ -81,6 +81,9 @@ pub data Request {
   periods: Count,
   goal: Goal = :even,
   buying: Buying? = none,
+  // How many services apart rotations are. The first service is one. Those in between only take out
+  // units that can't go on, and fill empty positions.
+  rotate_every: Positive = 1,
 }
 
 pub fn Request.with_units(self, take units: List<Unit>) -> Request { Request { ..self, units } }

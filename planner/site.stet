@@ -1,7 +1,7 @@
 // The request as the planner works on it, with each unit and position known by its index.
 
 import ../calendar
-import ../inputs { Count, Request, Wear }
+import ../inputs { Count, Positive, Request, Wear }
 import ../rules
 
 // The unit in each position.
@@ -21,6 +21,7 @@ pub data Site {
   // For each unit, how many periods pass before it can first serve.
   arrivals: List<Count>,
   allowance: Count,
+  rotate_every: Positive,
 }
 
 // What changes from one period to the next.
@@ -54,6 +55,7 @@ pub fn Site.new(request: Request) -> Site {
       )
     ),
     allowance: request.swaps_per_service,
+    rotate_every: request.rotate_every,
   }
 }
 
@@ -90,6 +92,8 @@ pub fn Site.can_serve(self, unit: Int, life: Int, position: Int) -> Bool {
 pub fn Site.is_worn_out(self, unit: Int, life: Int) -> Bool { life < @least_life[unit] }
 
 pub fn Site.has_arrived(self, unit: Int, elapsed: Int) -> Bool { elapsed >= @arrivals[unit] }
+
+pub fn Site.is_rotation(self, elapsed: Count) -> Bool { elapsed % @rotate_every == 0 }
 
 // Runs for one period in a new layout.
 pub fn State.advance(edit self, site: Site, take layout: Layout) {

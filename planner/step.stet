@@ -8,7 +8,7 @@ import ./service { Service }
 import ./site { Layout, Site, State }
 import ./turns { hand_over }
 
-// How a service spends the swaps that are left once it has filled what it can.
+// How a rotation spends the swaps that are left once it has filled what it can.
 pub type Policy =
   // A unit's priority is its life, and wear goes to the highest priorities.
   | even
@@ -39,6 +39,7 @@ pub fn next_layout(site: Site, state: State, policy: Policy) -> Layout {
 
   var service = Service.new(site, state, priorities)
   fill(edit service)
+  if not site.is_rotation(state.elapsed) { return service.layout }
   if not begin_long_chain(edit service) {
     match policy {
       :even | :biased(_) => exchange(edit service)

@@ -74,11 +74,15 @@ pub fn car_with_scrap() -> Request {
   }
 }
 
+pub fn readme_car(goal: Goal, periods: Int) -> Request {
+  var request = Request { ..car_with_scrap(), periods, goal }
+  request.units.truncate(5)
+  request
+}
+
 // README.md's car, with each tire priced at 150, a lead time of 1 and 100 periods.
 pub fn car_with_buying(goal: Goal) -> Request {
-  var request = Request { ..car_with_scrap(), periods: 100, goal }
-  request.units.truncate(5)
-  priced(request, 150, Buying { lead_time: 1 })
+  priced(readme_car(goal, 100), 150, Buying { lead_time: 1 })
 }
 
 // Three new pumps, with A on duty and the others in lightly worn standbys. A period is a month.
