@@ -12,10 +12,20 @@ import ./vacancies { Vacancies }
 
 pub fn fill(edit service: Service) {
   fill_most(edit service)
+  promote(edit service, swaps_kept: 0)
+}
 
+// Fills as many positions as `fill`, but spends no more swaps than that takes.
+pub fn fill_sparingly(edit service: Service) {
+  fill_most(edit service)
+  promote(edit service, swaps_kept: service.swaps_left)
+}
+
+// Moves the vacancies to gentler positions.
+fn promote(edit service: Service, swaps_kept: Int) {
   // The rates are settled from the harshest down, so each position is promoted at most once.
   for _ in 0..service.layout.size {
-    chain = cheapest_promotion(service, service.swaps_left) else return
+    chain = cheapest_promotion(service, service.swaps_left - swaps_kept) else return
     if not service.try_place(chain) { return }
   }
 }

@@ -34,6 +34,9 @@ pub fn Service.new(site: Site, state: State, priorities: [Int]) -> Service {
   Service { site, state, priorities, layout, is_spare, swaps_left: site.allowance }
 }
 
+// Begins the same service again, on a site that may have other fits.
+pub fn Service.begun_on(self, site: Site) -> Service { Service.new(site, @state, @priorities) }
+
 // The unit must have arrived. This is the searches' inner loop, so `spares` asks that once instead.
 pub fn Service.can_serve(self, unit: Int, position: Int) -> Bool {
   @site.can_serve(unit, @state.lives[unit], position)

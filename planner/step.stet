@@ -7,6 +7,7 @@ import ./fill { begin_long_chain, fill, find_prices }
 import ./service { Service }
 import ./site { Layout, Site, State }
 import ./turns { hand_over }
+import ./upkeep { keep_up }
 
 // How a rotation spends the swaps that are left once it has filled what it can.
 pub type Policy =
@@ -38,8 +39,12 @@ pub fn next_layout(site: Site, state: State, policy: Policy) -> Layout {
   }
 
   var service = Service.new(site, state, priorities)
+  if not site.is_rotation(state.elapsed) {
+    keep_up(edit service)
+    return service.layout
+  }
+
   fill(edit service)
-  if not site.is_rotation(state.elapsed) { return service.layout }
   if not begin_long_chain(edit service) {
     match policy {
       :even | :biased(_) => exchange(edit service)

@@ -88,6 +88,7 @@ test "a site that starts in good order is never short, with a swap for each posi
     swaps_per_service: request.positions.size,
     periods: 40,
     goal: each_goal(),
+    rotate_every: each(1, 6),
   })
 
   expect planned.first_shortage() is none

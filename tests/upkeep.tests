@@ -1,0 +1,129 @@
+// What a service between rotations may move.
+
+import rotation { Goal, Position, Request, Stagger, Unit, plan }
+import ./flow
+import ./helpers { daily, layouts, on, position, unit }
+import ./model
+import ./sites { random_site, with_buying }
+
+// Returns the layout that a service between rotations chooses, if it finds these units and
+// positions. The rotation before it has nothing to do: each empty position has a unit that only
+// lasts one period, the spares arrive a day later, and the others are where even wear wants them.
+fn after_upkeep(take units: List<Unit>, take positions: List<Position>, swaps: Int) -> Text {
+  for edit spare in units {
+    if not positions.any(place => place.holds == spare.name) { spare.arrives = on("01-02") }
+  }
+
+  for edit place in positions {
+    if place.holds is not none { continue }
+    place.holds = place.name
+    units.push(unit(place.name, place.rate, fits: :only([place.name])))
+  }
+
+  periods = plan(Request { ..daily(units, positions, swaps, 2), rotate_every: 2 }).periods
+  expect periods[0].swaps.is_empty() and periods[0].shortages.is_empty()
+  layouts(periods[1..])
+}
+
+fn fitting(name: Str, positions: Str, limit: Int = 99) -> Unit {
+  unit(name, limit, fits: :only(positions.words().map(word => copy word)))
+}
+
+test "a unit isn't moved across or down so that a gentler position can be the empty one" {
+  units = [fitting("a", "p q"), fitting("b", "q r")]
+  positions = [position("p", 5), position("q", each(5, 9), "a"), position("r", 1, "b")]
+  expect after_upkeep(units, positions, each(1, 2, 9)) == "-ab"
+}
+
+test "units move up one after another, as far as the allowance lets them" {
+  units = [fitting("a", "p q"), fitting("b", "q r")]
+  positions = [position("p", 9), position("q", 5, "a"), position("r", 1, "b")]
+  expect after_upkeep(units, positions, 1) == "a-b"
+  expect after_upkeep(units, positions, 2) == "ab-"
+}
+
+test "a unit is moved across or down if a position would otherwise be short" {
+  units = [fitting("a", "p q"), fitting("s", "q")]
+  positions = [position("p", 5), position("q", each(5, 9), "a")]
+  expect after_upkeep(units, positions, 2) == "as"
+
+  // It isn't changed for the spare to make a start on that.
+  expect after_upkeep(units, positions, 1) == "-a"
+}
+
+test "but not if moving units up does as well, even with more swaps" {
+  units = [fitting("a", "p q"), fitting("b", "p r"), fitting("c", "r t"), fitting("s", "q t")]
+  positions = [
+    position("p", 5),
+    position("q", 5, "a"),
+    position("r", 3, "b"),
+    position("t", 1, "c"),
+  ]
+  expect after_upkeep(units, positions, 3) == "bacs"
+  expect after_upkeep(units, positions, 2) == "asbc"
+}
+
+test "if just one of two positions can be filled that way, it's the harsher" {
+  units = [fitting("a", "p q"), fitting("b", "r t"), fitting("s", "q t")]
+  positions = [position("q", 9, "a"), position("p", 9), position("r", 3), position("t", 20, "b")]
+  expect after_upkeep(units, positions, each(2, 9)) == "sa-b"
+}
+
+// Each service between rotations, with the request as it finds it.
+fn upkeeps(site: Request, seed: u64) -> List<(Request, List<Text?>)> {
+  stagger = Stagger { gap: 2, look_ahead: 10, tries: 20 }
+  goals = [Goal.even, :staggered(stagger), :staggered(Stagger { ..stagger, first: :step_downs })]
+  var request = if seed % 2 == 0 { with_buying(site, seed) } else { site }
+  request.goal = goals[Int(seed % 3)]
+  request.rotate_every = [2, 3, 4, 6, 1000][Int(seed % 5)]
+
+  var found = List<(Request, List<Text?>)>()
+  for at, service in model.services(request) {
+    if at % request.rotate_every != 0 { found.push(service) }
+  }
+
+  found
+}
+
+fn can_serve(now: Request, each_unit: Unit, place: Position) -> Bool {
+  model.is_usable(now, each_unit) and model.has_life_for(each_unit, place)
+}
+
+// The positions whose units could stay for another period.
+fn working(now: Request) -> List<Position> {
+  now.positions.filter(place => {
+    now.units.any(held => place.holds == held.name and can_serve(now, held, place))
+  })
+}
+
+// Whether each working unit stays where it is, or moves up.
+fn keeps_to_the_rule(now: Request, layout: [Text?]) -> Bool {
+  working(now).all(home => {
+    at = layout.find(home.holds) else return false
+    now.positions[at] == home or now.positions[at].rate > home.rate
+  })
+}
+
+test "working units only stay or move up, unless no such layout is as full as any" {
+  seed = u64(each(0..600))
+  for (now, layout) in upkeeps(each(model.random_request(seed), random_site(seed, 4)), seed) {
+    legal = model.legal_layouts(now)
+    most = legal.map(other => model.filled(other)).max()
+    expect legal.has(layout) and model.filled(layout) == most
+
+    allowed = legal.filter(other => model.filled(other) == most and keeps_to_the_rule(now, other))
+    if allowed.is_empty() { continue }
+    expect allowed.has(layout)
+    expect allowed.map(other => model.filled_rates(now, other)).max()
+      == model.filled_rates(now, layout)
+  }
+}
+
+test "on larger sites, all is filled that can be, and no working unit is taken out of use" {
+  seed = u64(each(0..300))
+  for (now, layout) in upkeeps(random_site(seed, 16), seed) {
+    expect not flow.can_fill(now, model.filled(layout) + 1)
+    expect working(now).all(home => layout.has(home.holds))
+    if working(now) == now.positions { expect model.swap_count(now, layout) == 0 }
+  }
+}
