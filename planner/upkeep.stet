@@ -24,6 +24,22 @@ pub fn keep_up(edit service: Service) {
     layout = layout_on(narrowed, service)
   }
 
+  // The search would also move a unit up to save a spare for a gentler position. That's only for a
+  // position that no spare can fill, unless it saves a shortage.
+  var tried = Set<Int>()
+  for _ in 0..layout.size {
+    position = service.site.harshest_first.first_where(
+      at => not tried.has(at) and passes_over_a_spare(service, layout, at)
+    ) else break
+    tried.add(position)
+    reserved = kept_for_spares(narrowed, service, position)
+    other = layout_on(reserved, service)
+    if shortages(other) == shortages(layout) {
+      narrowed = reserved
+      layout = other
+    }
+  }
+
   _ = service.try_place(placements_for(layout))
 }
 
@@ -37,6 +53,27 @@ fn upward_only(service: Service) -> Site {
         narrowed.fits[unit][position] = false
       }
     }
+  }
+
+  narrowed
+}
+
+// Whether a layout moves a working unit to a position, and gives a gentler one a spare that could
+// have served there.
+fn passes_over_a_spare(service: Service, layout: Layout, position: Int) -> Bool {
+  moved = layout[position] else return false
+  if service.layout[position] == moved or not service.layout.has(moved) { return false }
+  service.spares().any(spare => {
+    layout.find(spare) is some(other)
+      and service.site.rates[other] < service.site.rates[position]
+      and service.can_serve(spare, position)
+  })
+}
+
+// Returns the site with no working unit allowed to move to this position.
+fn kept_for_spares(take narrowed: Site, service: Service, position: Int) -> Site {
+  for home, held in service.layout {
+    if held is some(unit) and home != position { narrowed.fits[unit][position] = false }
   }
 
   narrowed

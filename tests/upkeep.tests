@@ -1,26 +1,32 @@
 // What a service between rotations may move.
 
+import random
 import rotation { Goal, Position, Request, Stagger, Unit, plan }
 import ./flow
 import ./helpers { daily, layouts, on, position, unit }
 import ./model
 import ./sites { random_site, with_buying }
 
-// Returns the layout that a service between rotations chooses, if it finds these units and
-// positions. The rotation before it has nothing to do: each empty position has a unit that only
-// lasts one period, the spares arrive a day later, and the others are where even wear wants them.
-fn after_upkeep(take units: List<Unit>, take positions: List<Position>, swaps: Int) -> Text {
-  for edit spare in units {
-    if not positions.any(place => place.holds == spare.name) { spare.arrives = on("01-02") }
+// Puts off the work of filling the positions until the second day. Each empty one gets a unit that
+// only lasts a period, and the spares arrive a day late.
+fn put_off(take request: Request) -> Request {
+  for edit spare in request.units {
+    if not request.positions.any(place => place.holds == spare.name) { spare.arrives = on("01-02") }
   }
 
-  for edit place in positions {
+  for edit place in request.positions {
     if place.holds is not none { continue }
     place.holds = place.name
-    units.push(unit(place.name, place.rate, fits: :only([place.name])))
+    request.units.push(unit(place.name, place.rate, fits: :only([place.name])))
   }
 
-  periods = plan(Request { ..daily(units, positions, swaps, 2), rotate_every: 2 }).periods
+  request
+}
+
+// Returns the layout that a service between rotations chooses, if it finds these units and
+// positions. The working units must be where even wear wants them.
+fn after_upkeep(take units: List<Unit>, take positions: List<Position>, swaps: Int) -> Text {
+  periods = plan(Request { ..put_off(daily(units, positions, swaps, 2)), rotate_every: 2 }).periods
   expect periods[0].swaps.is_empty() and periods[0].shortages.is_empty()
   layouts(periods[1..])
 }
@@ -40,6 +46,18 @@ test "units move up one after another, as far as the allowance lets them" {
   positions = [position("p", 9), position("q", 5, "a"), position("r", 1, "b")]
   expect after_upkeep(units, positions, 1) == "a-b"
   expect after_upkeep(units, positions, 2) == "ab-"
+}
+
+test "a unit doesn't move up to a position that a spare can fill, unless that saves a shortage" {
+  units = [fitting("a", "p r"), fitting("s", "p q")]
+  positions = [position("p", 9), position("q", 5), position("r", 1, "a")]
+  expect after_upkeep(units, positions, 3) == "s-a"
+  expect after_upkeep(units + [fitting("t", "r")], positions, 3) == "ast"
+}
+
+test "a unit moves up once the spares have run out" {
+  positions = [position("p", 9), position("q", 5), position("r", 1, "a")]
+  expect after_upkeep([unit("a", 99), unit("s", 50)], positions, 2) == "sa-"
 }
 
 test "a unit is moved across or down if a position would otherwise be short" {
@@ -69,6 +87,30 @@ test "if just one of two positions can be filled that way, it's the harsher" {
   expect after_upkeep(units, positions, each(2, 9)) == "sa-b"
 }
 
+// A site with many empty positions to fill on its second day, and units that only fit some.
+fn disrupted_site(seed: u64) -> Request {
+  var rng = random.new(seed)
+  size = rng.between(3, 5)
+  names = List.filled_by(size, at => "p{at}")
+  units = List.filled_by(rng.between(2, size + 1), at => {
+    unit(
+      "u{at}",
+      rng.between(20, 99),
+      fits: :only(names.filter(name => name == "p{at}" or rng.below(5) < 2)),
+    )
+  })
+
+  positions = List.filled_by(size, at => {
+    position(
+      names[at],
+      rng.between(1, 4),
+      if rng.below(2) == 0 { units.get(at)?.name } else { none },
+    )
+  })
+
+  put_off(daily(units, positions, rng.between(1, size), 3))
+}
+
 // Each service between rotations, with the request as it finds it.
 fn upkeeps(site: Request, seed: u64) -> List<(Request, List<Text?>)> {
   stagger = Stagger { gap: 2, look_ahead: 10, tries: 20 }
@@ -96,17 +138,46 @@ fn working(now: Request) -> List<Position> {
   })
 }
 
-// Whether each working unit stays where it is, or moves up.
+fn spares(now: Request) -> List<Unit> {
+  homes = working(now)
+  now.units.filter(spare => not homes.any(home => home.holds == spare.name))
+}
+
+// Whether each working unit stays where it is, or moves up to a position that no spare can fill.
+// The spares go to the harshest first, so one doesn't count if it has a position that's as harsh.
 fn keeps_to_the_rule(now: Request, layout: [Text?]) -> Bool {
   working(now).all(home => {
-    at = layout.find(home.holds) else return false
-    now.positions[at] == home or now.positions[at].rate > home.rate
+    place = now.positions[layout.find(home.holds) else return false]
+    place == home
+      or (place.rate > home.rate and not spares(now).any(spare => {
+        is_taken = layout.find(spare.name) is some(at) and now.positions[at].rate >= place.rate
+        can_serve(now, spare, place) and not is_taken
+      }))
   })
+}
+
+fn moves_where_a_spare_could_serve(now: Request, layout: [Text?]) -> Bool {
+  working(now).any(home => {
+    place = now.positions[layout.find(home.holds) else return false]
+    place != home and spares(now).any(spare => can_serve(now, spare, place))
+  })
+}
+
+// Whether any unit in a layout could serve in a harsher position that's empty.
+fn can_move_up(now: Request, layout: [Text?]) -> Bool {
+  any at, place in now.positions {
+    layout[at] is none and now.units.any(used => {
+      layout.find(used.name) is some(from)
+        and now.positions[from].rate < place.rate
+        and can_serve(now, used, place)
+    })
+  }
 }
 
 test "working units only stay or move up, unless no such layout is as full as any" {
   seed = u64(each(0..600))
-  for (now, layout) in upkeeps(each(model.random_request(seed), random_site(seed, 4)), seed) {
+  site = each(model.random_request(seed), random_site(seed, 4), disrupted_site(seed))
+  for (now, layout) in upkeeps(site, seed) {
     legal = model.legal_layouts(now)
     most = legal.map(other => model.filled(other)).max()
     expect legal.has(layout) and model.filled(layout) == most
@@ -114,8 +185,13 @@ test "working units only stay or move up, unless no such layout is as full as an
     allowed = legal.filter(other => model.filled(other) == most and keeps_to_the_rule(now, other))
     if allowed.is_empty() { continue }
     expect allowed.has(layout)
-    expect allowed.map(other => model.filled_rates(now, other)).max()
-      == model.filled_rates(now, layout)
+    for other in allowed {
+      if not moves_where_a_spare_could_serve(now, other) {
+        expect model.filled_rates(now, layout) >= model.filled_rates(now, other)
+      }
+    }
+
+    if model.swap_count(now, layout) < now.swaps_per_service { expect not can_move_up(now, layout) }
   }
 }
 
