@@ -4,6 +4,7 @@
 // the positions that it may be moved to. That search takes the fewest swaps for the positions that
 // it fills, so it never changes a working unit for a spare.
 
+import ./exchange { exchange }
 import ./fill { fill, fill_sparingly }
 import ./service { Placement, Service }
 import ./site { Layout, Site }
@@ -82,7 +83,53 @@ fn kept_for_spares(take narrowed: Site, service: Service, position: Int) -> Site
 fn layout_on(narrowed: Site, service: Service) -> Layout {
   var attempt = service.begun_on(narrowed)
   fill(edit attempt)
-  attempt.layout
+  for position in narrowed.harshest_first {
+    choose_who_moves(edit attempt, service.layout, position)
+  }
+
+  with_best_spares(attempt, service.layout)
+}
+
+// If a working unit was moved to this position, sends it back for one of higher priority that has
+// stayed so far. That takes no more swaps, and serves the same rates.
+fn choose_who_moves(edit attempt: Service, working: Layout, position: Int) {
+  moved = attempt.layout[position] else return
+  home = working.find(moved) else return
+  if home == position { return }
+
+  var best = home
+  for other, held in working {
+    if held == attempt.layout[other]
+        and attempt.priority(held) > attempt.priority(working[best])
+        and attempt.can_take(position, other)
+        and attempt.can_take(other, home) {
+      best = other
+    }
+  }
+
+  if best == home { return }
+  _ = attempt.try_place([
+    Placement { position, unit: working[best] },
+    Placement { position: best, unit: attempt.layout[home] },
+    Placement { position: home, unit: moved },
+  ])
+}
+
+// Lets the goal choose which spares go in, and where, with each working unit pinned where it is
+// now.
+fn with_best_spares(attempt: Service, working: Layout) -> Layout {
+  var pinned = copy attempt.site
+  for position, held in attempt.layout {
+    unit = held else continue
+    if not working.has(unit) { continue }
+    for edit fits in pinned.fits { fits[position] = false }
+    pinned.fits[unit] = List.filled_by(working.size, at => at == position)
+  }
+
+  var chosen = attempt.begun_on(pinned)
+  if not chosen.try_place(placements_for(attempt.layout)) { panic("pinning keeps a layout legal") }
+  exchange(edit chosen)
+  chosen.layout
 }
 
 // Returns the fullest layout that moves the fewest working units, if it fills more than this one.

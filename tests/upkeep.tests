@@ -87,6 +87,30 @@ test "if just one of two positions can be filled that way, it's the harsher" {
   expect after_upkeep(units, positions, each(2, 9)) == "sa-b"
 }
 
+test "the freshest spares go in, and the freshest of those to the harshest position" {
+  units = [unit("s", 50), unit("t", 70), unit("u", 60)]
+  expect after_upkeep(units, [position("p", 1), position("q", 5)], 9) == "ut"
+}
+
+test "that goes for the position that a unit moves up from, too" {
+  units = [unit("a", 99), fitting("s", "q r", 50), fitting("t", "q r", 70)]
+  positions = [position("p", 9), position("q", 5, "a"), position("r", 1)]
+  expect after_upkeep(units, positions, 9) == "ats"
+}
+
+test "the freshest standby takes over duty, whether or not a spare can stand by for it" {
+  positions = [position("p", 9), position("q", 1, "a"), position("r", 1, "b")]
+  spare = fitting("s", "q r", 50)
+  expect after_upkeep([unit("a", 70), unit("b", 90), spare], positions, 2) == "bas"
+  expect after_upkeep([unit("a", 90), unit("b", 70), spare], positions, 2) == "asb"
+  expect after_upkeep([unit("a", 70), unit("b", 90)], positions, 2) == "ba-"
+}
+
+test "but it's the gentlest standby that's left empty" {
+  positions = [position("p", 9), position("q", 2, "a"), position("r", 1, "b")]
+  expect after_upkeep([unit("a", 90), unit("b", 70)], positions, 2) == "ba-"
+}
+
 // A site with many empty positions to fill on its second day, and units that only fit some.
 fn disrupted_site(seed: u64) -> Request {
   var rng = random.new(seed)
@@ -192,6 +216,26 @@ test "working units only stay or move up, unless no such layout is as full as an
     }
 
     if model.swap_count(now, layout) < now.swaps_per_service { expect not can_move_up(now, layout) }
+  }
+}
+
+// The sum of life times rate, which even wear makes as great as it can.
+fn score(now: Request, layout: [Text?]) -> Int {
+  now.units.sum(used => {
+    at = layout.find(used.name) else return 0
+    (used.limit - used.wear) * now.positions[at].rate
+  })
+}
+
+test "for even wear, no other choice of spares gives fresher ones harsher positions" {
+  request = Request { ..disrupted_site(u64(each(0..600))), rotate_every: 3 }
+  for (now, layout) in model.services(request)[1..] {
+    for other in model.legal_layouts(now) {
+      if model.filled_rates(now, other) == model.filled_rates(now, layout)
+          and working(now).all(home => other.find(home.holds) == layout.find(home.holds)) {
+        expect score(now, layout) >= score(now, other)
+      }
+    }
   }
 }
 
