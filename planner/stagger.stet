@@ -4,8 +4,8 @@
 // other units. So each policy is judged by running the plan ahead. The first trial has no biases,
 // so the dates that come first are never spaced worse than in an even plan. Then come some plain
 // staircases, then running the units in turn if step-downs come first, and then random variations
-// on the best biases so far. A trial buys units just as the plan will, and with buying most of the
-// variations move single units.
+// on the best biases so far. A trial rotates and buys units just as the plan will, and with buying
+// most of the variations move single units.
 
 import random { Rng }
 import ../inputs { DateKind, Stagger }
@@ -121,6 +121,8 @@ fn run_trial(
     before = copy run.state
     run.state.advance(run.site, next_layout(run.site, before, run.policy))
     (site, state) = (run.site, run.state)
+
+    // This holds between rotations too. If nothing wears, any unit that could would be moved up.
     is_still = state.lives == before.lives and state.layout == before.layout
     if is_still and site.arrivals.all(arrival => arrival <= done) { break }
 

@@ -68,6 +68,7 @@ fn main() {
   check_scarce_units()
   check_buying()
   check_staggered_buying()
+  check_rotations()
 }
 
 fn check_goals() {
@@ -164,5 +165,29 @@ fn check_spaced(label: Str, request: Request, gap: Int) {
   if plan.first_shortage() is some(date) { panic("a shortage on {date}") }
   if (plan.smallest_step_down_gap() else 0) < gap {
     panic("two units step down too close together")
+  }
+}
+
+fn check_rotations() {
+  seldom = Request { ..priced(site(150, 100, 20, 1000), 2), rotate_every: 6 }
+  plan = timed("a rotation in 6, buying, 150 units", seldom)
+  for at, period in plan.periods {
+    for swap in period.swaps {
+      name = swap.replaces else continue
+      unit = plan.units.find_where(unit => unit.name == name) else panic("an unknown unit")
+      position = seldom.positions.first_where(position => position.name == swap.position)
+        else panic("an unknown position")
+      if at % 6 != 0 and not period.layout.has(name) and period.wear[unit] + position.rate <= 4000 {
+        panic("{name} was changed between rotations, in period {at}")
+      }
+    }
+  }
+
+  // The spare arrives too late for the rotation.
+  var late = Request { ..chain(500, 500), periods: 2, rotate_every: 2 }
+  late.units[499].arrives = late.start.plus_days(1)
+  for edit position in late.positions { position.rate = 10 }
+  if not timed("a chain of 500, between rotations", late).periods[1].shortages.is_empty() {
+    panic("the chain wasn't found")
   }
 }

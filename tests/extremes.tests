@@ -1,6 +1,6 @@
 // Odd requests and large ones. No proof rules out a panic in the search, so these look for one.
 
-import rotation { Buying, Count, DateKind, Goal, Positive, Price, Stagger, Wear, plan }
+import rotation { Buying, Count, DateKind, Goal, Positive, Price, Request, Stagger, Wear, plan }
 import ./flow
 import ./helpers { daily, position, unit }
 import ./model
@@ -13,13 +13,14 @@ data DrawnPosition { rate: Wear, is_held: Bool }
 type DrawnUnits = List<DrawnUnit> where it.size <= 12
 type DrawnPositions = List<DrawnPosition> where it.size <= 8
 
-test "any amounts, allowance, gap and buying get the fullest plan" (
+test "any amounts, allowance, gap, buying and rotations get the fullest plan" (
   drawn_units: DrawnUnits,
   drawn_positions: DrawnPositions,
   swaps: Count,
   gap: Positive?,
   first: DateKind,
   buying: DrawnBuying?,
+  rotate_every: Positive,
 ) {
   positions = List.filled_by(drawn_positions.size, at => {
     is_held = drawn_positions[at].is_held and at < drawn_units.size
@@ -40,9 +41,12 @@ test "any amounts, allowance, gap and buying get the fullest plan" (
     request.goal = :staggered(Stagger { gap: wanted, look_ahead: 20, tries: 40, first })
   }
 
-  for (now, layout) in model.services(request) {
-    expect not flow.can_fill(now, model.filled(layout) + 1)
-    expect model.filled_rates(now, layout) == flow.harshest_rates(now, model.filled(layout))
+  for apart in [1, rotate_every] {
+    for at, (now, layout) in model.services(Request { ..request, rotate_every: apart }) {
+      expect not flow.can_fill(now, model.filled(layout) + 1)
+      if at % apart != 0 { continue }
+      expect model.filled_rates(now, layout) == flow.harshest_rates(now, model.filled(layout))
+    }
   }
 }
 

@@ -51,8 +51,10 @@ test "a plan buys just what the rules call for" {
   seed = u64(each(0..200))
   site = each(model.random_request(seed), random_site(seed, 8))
   request = Request { ..with_buying(site, seed), goal: each_goal() }
-  planned = plan(request)
-  expect bought_by_hand(request, try request.buying, planned) == planned
+  for rotate_every in [1, 3] {
+    planned = plan(Request { ..request, rotate_every })
+    expect bought_by_hand(request, try request.buying, planned) == planned
+  }
 }
 
 test "each service fills the most and the harshest positions that it can with what has arrived" {

@@ -1,5 +1,5 @@
 import rotation { DateKind, Plan, Request, Stagger, plan }
-import ./helpers { car, daily, layouts, position, unit }
+import ./helpers { car, daily, duty_and_standbys, layouts, position, priced, unit }
 import ./model
 import ./sites { random_site, with_buying }
 
@@ -194,6 +194,44 @@ test "nor are they with buying, over the plan and its look-ahead together" {
 
   expect layouts(short.periods) == layouts(whole.periods[..10])
   expect short.purchases == whole.purchases[..short.purchases.size]
+}
+
+test "nor are they with fewer rotations, against an even plan that has the same ones" {
+  seed = u64(each(0..60))
+  site = each(random_site(seed, 4), with_buying(random_site(seed, 4), seed))
+  request = Request { ..site, periods: 40, rotate_every: [2, 3, 7, 25][Int(seed % 4)] }
+  first = each(DateKind.all)
+  stagger = Stagger { gap: 3, look_ahead: 0, tries: 25, first }
+  whole = plan(Request { ..request, goal: :staggered(stagger) })
+  expect gap_within(3, whole, first) >= gap_within(3, plan(request), first)
+
+  // The look-ahead goes on with the plan's count of services.
+  short = plan(Request {
+    ..request,
+    periods: 11,
+    goal: :staggered(Stagger { ..stagger, look_ahead: 29 }),
+  })
+
+  expect layouts(short.periods) == layouts(whole.periods[..11])
+}
+
+test "tires are still spaced apart with a rotation at every few services" {
+  tires = each(4, 5, 6)
+  request = Request { ..car(tires, 4, 200), rotate_every: each(2, 6) }
+  gap = each(4, 8)
+  expect is_spaced(staggered(request, gap), tires, gap)
+}
+
+test "standbys take over in turn between rotations, and so do new ones" {
+  pumps_in_turn = duty_and_standbys(400, Stagger { gap: 39, look_ahead: 0, first: :step_downs })
+  request = Request { ..pumps_in_turn, rotate_every: each(6, 1000) }
+  expect plan(each(request, priced(request, 9000))).smallest_step_down_gap() is some(39..)
+}
+
+test "a look-ahead ends once the site has run down, however far off the next rotation is" {
+  stagger = Stagger { gap: 8, look_ahead: Int.max_value(), tries: 5 }
+  request = Request { ..car(5, 4, 10), goal: :staggered(stagger), rotate_every: Int.max_value() }
+  expect plan(request).periods.size == 10
 }
 
 fn gap_within(most: Int, planned: Plan, kind: DateKind) -> Int {
