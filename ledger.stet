@@ -31,6 +31,12 @@ pub fn record(request: Request, dates: [Date], layouts: [List<Text?>]) -> List<P
 
   claim if succeeds { rules.uses_nothing_worn_out(request, result) }
   claim if succeeds {
+    result.size == layouts.size and every at, period in result {
+      period.layout == layouts[at] and period.wear == rules.wear_from(request, layouts[..at + 1])
+    }
+  }
+
+  claim if succeeds {
     result.size == layouts.size
       and every at, period in result { period.start == dates[at] and period.end == dates[at + 1] }
   }
@@ -45,6 +51,11 @@ pub fn record(request: Request, dates: [Date], layouts: [List<Text?>]) -> List<P
     invariant rules.uses_nothing_worn_out(request, periods)
     invariant before == rules.last_layout(request, layouts[..at])
     invariant wear == rules.wear_from(request, layouts[..at])
+    invariant every done, period in periods {
+      period.layout == layouts[done]
+        and period.wear == rules.wear_from(request, layouts[..done + 1])
+    }
+
     invariant wear.size == request.units.size and every index, unit in request.units {
       wear[index] == rules.wear_after(request, unit, periods)
     }

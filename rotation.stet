@@ -67,6 +67,10 @@ pub fn plan(request: Request) -> Plan fails Problem {
   }
 
   claim if succeeds {
+    rules.rests_between_rotations(request.with_units(result.units), result.periods)
+  }
+
+  claim if succeeds {
     rules.projects_exactly(request.with_units(result.units), result.periods)
   }
 

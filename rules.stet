@@ -612,3 +612,34 @@ pub spec fn is_well_supplied(request: Request) -> Bool {
       }
     }
 }
+
+// Whether each position holds a unit that can serve another period there.
+pub spec fn can_all_stay(request: Request, layout: [Text?], wear: [Int]) -> Bool {
+  layout.size == request.positions.size
+    and wear.size == request.units.size
+    and every at, position in request.positions {
+      any index, unit in request.units {
+        layout[at] == unit.name and may_serve(request.positions, unit, wear[index], position)
+      }
+    }
+}
+
+// Whether each service between rotations that finds such a layout leaves it as it is.
+pub spec fn keep_good_layouts(request: Request, layouts: [List<Text?>]) -> Bool {
+  every at in 1..layouts.size {
+    if at % request.rotate_every != 0
+        and can_all_stay(request, layouts[at - 1], wear_from(request, layouts[..at])) {
+      layouts[at] == layouts[at - 1]
+    }
+  }
+}
+
+// Whether each service between rotations that finds such a layout has no work.
+pub spec fn rests_between_rotations(request: Request, periods: [Period]) -> Bool {
+  every at in 1..periods.size {
+    if at % request.rotate_every != 0
+        and can_all_stay(request, periods[at - 1].layout, periods[at - 1].wear) {
+      periods[at].swaps.is_empty() and periods[at].removals.is_empty()
+    }
+  }
+}

@@ -70,6 +70,24 @@ pub proof fn allowed_is_legal(
   }
 }
 
+pub proof fn staying_means_the_same(
+  request: Request,
+  site: Site,
+  layouts: [List<Text?>],
+  state: State,
+) {
+  require rules.are_units_distinct(request.units), site.describes(request)
+  require is_state_after(request, layouts, state)
+  claim if site.holds_have_arrived(state)
+      and rules.can_all_stay(
+        request,
+        rules.last_layout(request, layouts),
+        rules.wear_from(request, layouts),
+      ) {
+    site.can_all_stay(state)
+  }
+}
+
 // A unit with a new name is in none of the layouts so far, so it hasn't worn, and they stay legal.
 pub proof fn spare_changes_nothing(
   before: Request,
@@ -82,6 +100,7 @@ pub proof fn spare_changes_nothing(
   require every unit in before.units { unit.name != new.name }
   require rules.are_legal(before, dates, layouts)
   claim rules.are_legal(after, dates, layouts)
+  claim if rules.keep_good_layouts(before, layouts) { rules.keep_good_layouts(after, layouts) }
   claim rules.wear_from(after, layouts) == rules.wear_from(before, layouts) + [new.wear]
 
   prove every layout in layouts { not layout.has(new.name) }

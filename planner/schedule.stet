@@ -24,6 +24,7 @@ pub fn choose(request: Request, dates: [Date]) -> Schedule {
   proved require rules.are_service_dates(request, dates)
   claim result.layouts.size == request.periods and result.prices.size == request.periods
   claim rules.are_legal(request.with_units(result.units), dates, result.layouts)
+  claim rules.keep_good_layouts(request.with_units(result.units), result.layouts)
   claim rules.are_units_distinct(result.units)
   claim result.units.size >= request.units.size
     and result.units[..request.units.size] == request.units
@@ -42,6 +43,7 @@ pub fn choose(request: Request, dates: [Date]) -> Schedule {
     layout = next_layout(run.site, run.state, run.policy)
     named = names.names_in(stocked.units, layout)
     proof names.allowed_is_legal(stocked, run.site, date, layouts, run.state, layout, named)
+    proof names.staying_means_the_same(stocked, run.site, layouts, run.state)
     layouts.push(named)
     prices.push(if layout.has(none) { next_prices(run.site, run.state) } else { none })
     run.state.advance(run.site, layout)
@@ -102,4 +104,6 @@ spec fn is_in_step(
     and run.site.describes(stocked)
     and names.is_state_after(stocked, layouts, run.state)
     and rules.are_legal(stocked, dates, layouts)
+    and rules.keep_good_layouts(stocked, layouts)
+    and (layouts.is_empty() or run.site.holds_have_arrived(run.state))
 }

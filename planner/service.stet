@@ -21,6 +21,8 @@ pub type Service {
 
 // Begins by taking out each unit that can't serve another period where it is.
 pub fn Service.new(site: Site, state: State, priorities: [Int]) -> Service {
+  claim if site.can_all_stay(state) { result.layout == state.layout }
+
   var layout = copy state.layout, is_spare = List.filled(state.lives.size, true)
   for position, held in state.layout {
     unit = held else continue

@@ -111,6 +111,7 @@ pub fn State.advance(edit self, site: Site, take layout: Layout) {
 
 pub spec fn Site.describes(self, request: Request) -> Bool {
   @allowance == request.swaps_per_service
+    and @rotate_every == request.rotate_every
     and @rates == request.positions.map(position => position.rate)
     and @limits == request.units.map(unit => unit.limit)
     and @fits.size == request.units.size
@@ -138,6 +139,19 @@ pub spec fn Site.allows(self, state: State, layout: [Int?]) -> Bool {
     and every position, held in layout {
       if held is some(unit) { @may_serve(state, unit, position) }
     }
+}
+
+// Whether each position holds a unit that may serve another period there.
+pub spec fn Site.can_all_stay(self, state: State) -> Bool {
+  every position, held in state.layout { held is some(unit) and @may_serve(state, unit, position) }
+}
+
+pub spec fn Site.holds_have_arrived(self, state: State) -> Bool {
+  every held in state.layout {
+    if held is some(unit) {
+      0 <= unit < @arrivals.size and state.elapsed >= @arrivals[unit]
+    }
+  }
 }
 
 pub spec fn Site.may_serve(self, state: State, unit: Int, position: Int) -> Bool {

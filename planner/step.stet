@@ -31,6 +31,9 @@ pub fn Policy.add_unit(edit self, worn: Int, extra_life: Int) {
 
 pub fn next_layout(site: Site, state: State, policy: Policy) -> Layout {
   claim site.allows(state, result)
+  claim if not site.is_rotation(state.elapsed) and site.can_all_stay(state) {
+    result == state.layout
+  }
 
   priorities = match policy {
     :even => copy state.lives

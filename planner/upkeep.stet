@@ -11,6 +11,8 @@ import ./site { Layout, Site }
 
 // The service must be a new one.
 pub fn keep_up(edit service: Service) {
+  claim if not (old service.layout).has(none) { service.layout == old service.layout }
+
   if service.swaps_left == 0 or not service.layout.has(none) { return }
 
   var narrowed = upward_only(service)
