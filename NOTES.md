@@ -34,12 +34,10 @@
 15. With rotations 1 apart, every service is a rotation, and the setting costs no time.
 
 ## Other rules
-- Rotations are a whole number of services apart, which is 1 if I leave it out, and the first service
-  is one. Wear, dates, gaps and lead times go by periods.
-- Between rotations, a unit that can't serve another period where it is comes out, and is a spare at
-  once. Empty positions are filled from the spares, harshest first, and the goal chooses among them.
-  Any other unit stays, unless it moves up to a harsher position that no spare can fill, or rule 4
-  needs it moved. It's never changed for a spare.
+- Between rotations, the unit that moves up is taken from the gentlest position if that will be left
+  empty, and otherwise the goal chooses it. With even wear, the freshest standby takes over duty.
+- A move that takes more swaps than a service has is only begun at a rotation. So with one swap, a
+  fresh unit that's taken out to go somewhere harsher may wait as a spare until the next rotation.
 - One swap puts one unit into one position, so with one swap and no spare, nothing is ever rotated.
 - Taking a unit out and leaving its position empty isn't a swap, however many reach their limits at
   once. Otherwise the allowance could force a unit past its limit.
@@ -55,7 +53,7 @@
   step-downs. It makes their narrowest gap as wide as it can, up to the gap asked for, and then the
   next narrowest. The other dates are spaced as far as that allows.
 - With step-downs first, one duty position and standbys, staggering should reach any gap that running
-  the pumps in turn would.
+  the pumps in turn would. Between rotations a spare takes over before a standby, even out of turn.
 - A date on the plan's start is listed, but counts toward neither gap, and staggering ignores it.
 - Staggering may bring the first shortage forward, since it uses some units up early, and a gap may
   come out wider than was asked for. Four tires that would all last 80 periods go short after 64 when

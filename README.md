@@ -47,8 +47,8 @@ demo/main.stet plans a plant's pumps both ways, and prints each plan as a table.
 
 Each period begins with a service. Wear is a whole number from 0 to 10^15, in any measure. Building
 a request with a number that's out of range panics, so check one from outside first. Use
-`Wear.of(n)` for wear, `Price.of(n)` for a price, `Positive.of(n)` for an interval or a gap, and
-`Count.of(n)` for the others, which may be 0.
+`Wear.of(n)` for wear, `Price.of(n)` for a price, `Positive.of(n)` for an interval, a gap or
+`rotate_every`, and `Count.of(n)` for the others, which may be 0.
 
 | Field | Meaning |
 |-|-|
@@ -58,6 +58,7 @@ a request with a number that's out of range panics, so check one from outside fi
 | `start`, `interval`, `periods` | The first service's date, `:days(n)` or `:months(n)` between services, and how many periods to plan. |
 | `goal` | `:even` sends the units with the most life left to the harshest positions. `:staggered(Stagger { gap })` aims for at least `gap` periods between one unit wearing out and the next. With `first: :step_downs`, it spaces the step-downs first. |
 | `buying` | Off if it's left out. See [Buying](#buying). |
+| `rotate_every` | How many services apart rotations are, or 1 if it's left out. See [Rotating less often](#rotating-less-often). |
 
 `plan` fails with a `Problem` if a name is repeated or unknown, if two positions hold the same unit,
 if one holds a unit that arrives after the start, or if the plan would end after the year 9999. So
@@ -79,7 +80,7 @@ does a lead time that would run from the start past that year.
 
 Unless buying is on, the plan uses only the units that you gave it.
 
-Both goals are best effort. Each service first fills as many positions as it can, then moves any
+Both goals are best effort. Each rotation first fills as many positions as it can, then moves any
 shortages to the gentlest positions that it can. If it would take more swaps to do better, it makes
 a start for later services to finish, unless that would empty a harsher position. Otherwise it
 spends the swaps that are left on the goal. So a plan isn't always the best possible over its whole
@@ -96,6 +97,38 @@ next may come sooner than the gap. The same goes for step-downs.
 A car's plan takes under a second. For even wear over 350 periods, 300 units take about 8 seconds
 and 600 take a minute. Staggering runs the plan ahead up to 200 times on a large site, which for 60
 units takes about 10 seconds. `Stagger`'s `tries` and `look_ahead` set how much work it does.
+
+## Rotating less often
+
+Every service is a rotation, unless you set `rotate_every`. To inspect monthly and rotate twice a
+year, use `interval: :months(1)` and `rotate_every: 6`. The first service is a rotation, and then the
+7th, the 13th and so on. The car above is serviced each quarter, so this rotates it once a year:
+
+```stet
+yearly = rotation.plan(Request { ..car, goal: :even, periods: 20, rotate_every: 4 })
+for period in yearly.periods {
+  for swap in period.swaps { Console.print("{period.start}: {swap.unit} to {swap.position}") }
+}
+```
+
+That takes no more than 16 swaps, all in February, where rotating at every service takes 35.
+
+A service in between has no work if each position holds a unit that can serve there. Otherwise:
+- A unit that can't serve another period where it is comes out, and is a spare at once.
+- Empty positions are filled from the spares, harshest first, within `swaps_per_service`. The goal
+  chooses among the spares.
+- The other units stay where they are, and none is changed for a spare, even a newly arrived one.
+  But a unit moves up to a harsher position that no spare can fill, as when a standby takes over duty.
+- **No position is left empty that the service's swaps could fill.** So if the only way to fill one
+  is to move a working unit to make room for a spare, it's moved, even across or down.
+
+Wear, dates, gaps and lead times still go by periods. A stagger allows for the rotations, in its
+look-ahead too. It has fewer chances to act, so look at the gap that it reaches: 60 units that reach
+a gap of 2 may only reach 1, or 0, with a rotation at every sixth service.
+
+**Planning again starts the count again,** since a plan's first service is always a rotation. To keep
+to your rotation dates, start the new plan on one of them. If you plan again at every service and
+follow each new plan, you'll rotate at every service.
 
 ## Buying
 
@@ -180,6 +213,8 @@ For every plan that's returned, with any new units counted like your own:
 - A unit's projected wear is exactly its starting wear plus the rates of the positions it served.
 - The shortages are exactly the empty positions.
 - The swaps and removals are exactly the changes from one layout to the next.
+- Between rotations, a service that finds every position holding a unit that can serve there has no
+  swaps and no removals.
 - It has the periods that you asked for. The first begins on `start`, and the nth ends, and the next
   begins, n intervals after `start`. This takes the standard library's calendar as given.
 - The replacements are the units that are worn out at the start or at the end of some period, each
@@ -212,6 +247,7 @@ never loops forever. That sets no limit on how long it takes, and doesn't rule o
   replacement date.
 - No service leaves more positions empty than any other layout that keeps those three rules would.
   This is about each service as it finds the units, and not about what earlier ones could have done.
+  It holds between rotations too.
 - The new units match the purchases. Each has no wear, its purchase's arrival date, and the limit,
   fit and price of the unit that it's for.
 
@@ -225,21 +261,24 @@ dates. `plan` panics if either fails.
 - That `plan` doesn't panic, which it would if either of those checks failed, or if the search had a
   bad index, an overflow or a broken assumption. The tests use extreme amounts, random sites of many
   shapes with up to 120 positions, and a few fixed ones with up to 500.
-- That the positions left empty are the gentlest possible, under either goal. Random sites of up to
-  24 positions are compared with a separate model, which is itself compared with every layout of
-  small sites.
+- That the positions that a rotation leaves empty are the gentlest possible, under either goal. Random
+  sites of up to 24 positions are compared with a separate model, which is itself compared with every
+  layout of small sites.
+- What a service between rotations does when it has work: that no working unit is changed for a spare,
+  which ones move, and which spares go where. This is compared with every layout of small sites.
 - That a plan with few swaps comes to fill as many positions as one with any number could, and with
-  two rates the harshest ones too. This is tested on sites where nothing wears out.
+  two rates the harshest ones too. This is tested on sites where nothing wears out, and every
+  service is a rotation.
 - For even wear with a swap for each position, that no layout which serves the same rates gives
-  fresher units harsher positions. This is compared with every layout of small sites.
+  fresher units harsher positions than a rotation does. This is compared with every layout of small sites.
 - How even the wear is with fewer swaps, and how well replacements and step-downs are spaced.
 - That the dates which you put first are never closer, up to the gap that you asked for, than in an
   even plan that runs until the last of them. With buying, that's over the plan and its look-ahead
-  together, against an even plan with the same buying.
+  together, against an even plan with the same buying. The even plan has the same rotations.
 - That with step-downs first, one duty position and standbys, a plan reaches the gap that running
   the pumps in turn would. Random sites of up to 7 pumps, whose standbys have one rate, are compared
-  with a separate model, with and without buying. Mixed rates, one swap and 20 pumps have a few
-  fixed cases.
+  with a separate model, with and without buying. Mixed rates, one swap, 20 pumps and fewer
+  rotations have a few fixed cases.
 - That the budget goes to units in the order that they fall due, that the purchases and the units
   passed over are listed in that order, and the new units' names. Random sites are compared with a
   separate model.
