@@ -49,7 +49,6 @@ pub fn record(request: Request, dates: [Date], layouts: [List<Text?>]) -> List<P
     invariant periods.size == at and before == rules.layout_after(request, periods)
     invariant rules.are_sound(request, periods) and rules.projects_exactly(request, periods)
     invariant rules.uses_nothing_worn_out(request, periods)
-    invariant before == rules.last_layout(request, layouts[..at])
     invariant wear == rules.wear_from(request, layouts[..at])
     invariant every done, period in periods {
       period.layout == layouts[done]
