@@ -71,8 +71,8 @@
 - A position's rate may be 0, as for a standby. A worn-out unit isn't kept there.
 - Monthly services count from the start date, so January 31 is followed by February 28 and March 31.
   A rate is for one period, whatever the month's length.
-- With fewer swaps than positions, a rotation of three or more units may be missed, and one that takes
-  more swaps than a service has isn't spread over several just to even out the wear.
+- With fewer swaps than positions, a rotation of three or more units may be missed, and one that
+  takes more swaps than a service has isn't spread over several just to even out the wear.
 - A unit that gets nothing because a new one would already be due isn't listed as passed over.
 - Units that fall due on one date are taken in unit order: mine, and then the new ones as bought.
 - A purchase is ordered and arrives on service dates. So with monthly services from January 31, an

@@ -118,7 +118,8 @@ A service in between has no work if each position holds a unit that can serve th
 - Empty positions are filled from the spares, harshest first, within `swaps_per_service`. The goal
   chooses among the spares.
 - The other units stay where they are, and none is changed for a spare, even a newly arrived one.
-  But a unit moves up to a harsher position that no spare can fill, as when a standby takes over duty.
+  But a unit moves up to a harsher position that no spare can fill, as when a standby takes over
+  duty.
 - **No position is left empty that the service's swaps could fill.** So if the only way to fill one
   is to move a working unit to make room for a spare, it's moved, even across or down.
 
@@ -261,16 +262,18 @@ dates. `plan` panics if either fails.
 - That `plan` doesn't panic, which it would if either of those checks failed, or if the search had a
   bad index, an overflow or a broken assumption. The tests use extreme amounts, random sites of many
   shapes with up to 120 positions, and a few fixed ones with up to 500.
-- That the positions that a rotation leaves empty are the gentlest possible, under either goal. Random
-  sites of up to 24 positions are compared with a separate model, which is itself compared with every
-  layout of small sites.
-- What a service between rotations does when it has work: that no working unit is changed for a spare,
-  which ones move, and which spares go where. This is compared with every layout of small sites.
+- That the positions that a rotation leaves empty are the gentlest possible, under either goal.
+  Random sites of up to 24 positions are compared with a separate model, which is itself compared
+  with every layout of small sites.
+- What a service between rotations does when it has work: that no working unit is changed for a
+  spare, which ones move, and which spares go where. This is compared with every layout of small
+  sites.
 - That a plan with few swaps comes to fill as many positions as one with any number could, and with
   two rates the harshest ones too. This is tested on sites where nothing wears out, and every
   service is a rotation.
 - For even wear with a swap for each position, that no layout which serves the same rates gives
-  fresher units harsher positions than a rotation does. This is compared with every layout of small sites.
+  fresher units harsher positions than a rotation does. This is compared with every layout of small
+  sites.
 - How even the wear is with fewer swaps, and how well replacements and step-downs are spaced.
 - That the dates which you put first are never closer, up to the gap that you asked for, than in an
   even plan that runs until the last of them. With buying, that's over the plan and its look-ahead
