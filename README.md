@@ -210,7 +210,7 @@ and if the standbys' rates differ, another may do slightly better.
 
 The claims are at the top of `plan` in rotation.stet, and rules.stet defines their terms.
 
-For every plan that's returned, with any new units counted like your own:
+**Proved** of every plan that's returned, with any new units counted like your own:
 - A unit's projected wear is exactly its starting wear plus the rates of the positions it served.
 - The shortages are exactly the empty positions.
 - The swaps and removals are exactly the changes from one layout to the next.
@@ -225,49 +225,47 @@ For every plan that's returned, with any new units counted like your own:
 - `first_shortage` is the start of the first period that has one.
 - `smallest_gap` is the fewest periods between any two replacements after the start, and
   `smallest_step_down_gap` is the same for step-downs. Each is none just when there aren't two.
-- `units` has yours, unchanged, and then one for each purchase, and no two have the same name.
+- `units` begins with yours, unchanged, and no two units have the same name.
 - The total is exactly the sum of the purchases, and never over budget. With buying off, nothing is
   bought or passed over.
 - Each purchase is for a unit that falls due, and no two are for the same one. It's ordered one lead
   time before the due date, or on the start if that's later, and arrives one lead time after that.
 - Each priced unit that falls due is either bought for or passed over, unless a new one would
   already be due. One that's passed over costs more than the finished plan leaves of the budget.
-- Buying at step-downs, with no lead time, no budget and a swap for each position, no position is
-  ever empty if each starts with a priced unit that fits it and hasn't stepped down.
-
-The last four rest on the checks below, since they're about plans that pass them.
 
 It's also proved that `plan` refuses a request just when it has a naming problem, a position holds a
 unit that hasn't arrived, or the plan or its lead time would end after the year 9999, and that it
 never loops forever. That sets no limit on how long it takes, and doesn't rule out a panic.
 
-**Checked on every call,** with a proof that no plan is returned unless it passes:
+**Checked on every move** that the planner considers. A move that breaks one of these rules is
+dropped, and it's proved that the plan then keeps them:
 - No unit is in two positions at once, or in one that it doesn't fit.
 - No service has more swaps than the allowance.
 - No unit serves past its limit, or is in any position before it arrives, or on or after its
   replacement date.
-- No service leaves more positions empty than any other layout that keeps those three rules would.
-  This is about each service as it finds the units, and not about what earlier ones could have done.
-  It holds between rotations too.
-- The new units match the purchases. Each has no wear, its purchase's arrival date, and the limit,
-  fit and price of the unit that it's for.
 
-The first three are checked on each move that the search proposes, and a move that breaks one is
-dropped. It's proved that what's left passes a second check against your own request, so such a
-move can't cause a panic there. The fourth is checked on the finished plan, from evidence that the
-search supplies. The fifth is checked by working out the purchases again from the finished plan's
-dates. `plan` panics if either fails.
+**Checked on every call,** once the plan is finished. It's proved that no plan which breaks one of
+these rules is returned, since `plan` would panic instead:
+- Each service, even between rotations, leaves as few positions empty as the three rules above
+  allow. That's about how many are empty, and not which ones, or whether an earlier service could
+  have prevented it.
+- There's one new unit for each purchase. It has no wear, that purchase's arrival date, and the
+  limit, fit and price of the unit that it's for.
+- Buying at step-downs, with no lead time, no budget and a swap for each position, no position is
+  ever empty if each starts with a priced unit that fits it and hasn't stepped down. This is proved
+  to follow from the other checks.
 
 **Only tested:**
-- That `plan` doesn't panic, which it would if either of those checks failed, or if the search had a
-  bad index, an overflow or a broken assumption. The tests use extreme amounts, random sites of many
-  shapes with up to 120 positions, and a few fixed ones with up to 500.
+- That `plan` doesn't panic, which it would if a finished plan failed its checks, or if the planner
+  had a bad index, an overflow or a broken assumption. The tests use extreme amounts, random sites
+  of many shapes with up to 120 positions, and a few fixed ones with up to 500.
 - That the positions that a rotation leaves empty are the gentlest possible, under either goal.
   Random sites of up to 24 positions are compared with a separate model, which is itself compared
   with every layout of small sites.
 - What a service between rotations does when it has work: that no working unit is changed for a
   spare, which ones move, and which spares go where. This is compared with every layout of small
-  sites.
+  sites. But if a unit has to move across or down to make room for a spare, only a few fixed cases
+  test where it goes, and a harsher position may be left empty than need be (see REVIEWS.md).
 - That a plan with few swaps comes to fill as many positions as one with any number could, and with
   two rates the harshest ones too. This is tested on sites where nothing wears out, and every
   service is a rotation.
