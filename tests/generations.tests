@@ -1,7 +1,7 @@
 // A stagger spaces the units that it buys, too.
 
 import rotation { Buying, DateKind, Goal, Request, Stagger, plan }
-import ./helpers { car, car_with_buying, duty_and_standbys, priced }
+import ./helpers { car, car_with_buying, duty_and_standbys, layouts, priced, readme_car }
 
 test "a car's new tires step down a gap apart" {
   planned = plan(car_with_buying(:staggered(Stagger { gap: 3, first: :step_downs })))
@@ -14,6 +14,29 @@ test "new pumps step down a gap apart" {
   planned = plan(priced(request, 9000, Buying { lead_time: 6 }))
   expect planned.first_shortage() is none and planned.step_downs.size >= 9
   expect planned.smallest_step_down_gap() is some(36..)
+}
+
+// These tires can come off for good with a period's life left for the rear, and so never be listed
+// as replacements.
+fn car_with_shorter_lives(gap: Int, first: DateKind) -> Request {
+  var request = readme_car(:staggered(Stagger { gap, first }), 40)
+  for edit tire in request.units { tire.limit = 50_000 }
+  request
+}
+
+test "tires that are bought at step-downs are bought one at a time, even with replacements first" {
+  (gap, least) = each((4, 4), (5, 1), (12, 1))
+  planned = plan(priced(car_with_shorter_lives(gap, :replacements), 150))
+  expect (planned.smallest_step_down_gap() else 0) >= least
+  expect Set.of(planned.purchases.map(order => "{order.ordered}")).size == planned.purchases.size
+  expect planned.first_shortage() is none
+  expect planned == plan(priced(car_with_shorter_lives(gap, :step_downs), 150))
+}
+
+test "replacements stay first if no tire has a price" {
+  request = car_with_shorter_lives(4, :replacements)
+  unpriced = Request { ..request, buying: Buying {} }
+  expect layouts(plan(unpriced).periods) == layouts(plan(request).periods)
 }
 
 fn spaces_both_dates(request: Request, gap: Int, first: DateKind) -> Bool {
