@@ -2,6 +2,8 @@
 
 import rotation { Buying, DateKind, Goal, Request, Stagger, plan }
 import ./helpers { car, car_with_buying, duty_and_standbys, layouts, priced, readme_car }
+import ./model
+import ./sites { random_site, with_buying }
 
 test "a car's new tires step down a gap apart" {
   planned = plan(car_with_buying(:staggered(Stagger { gap: 3, first: :step_downs })))
@@ -37,6 +39,24 @@ test "replacements stay first if no tire has a price" {
   request = car_with_shorter_lives(4, :replacements)
   unpriced = Request { ..request, buying: Buying {} }
   expect layouts(plan(unpriced).periods) == layouts(plan(request).periods)
+}
+
+test "replacements stay first unless it's at step-downs that the budget buys something" {
+  buying = Buying { budget: each(149, 150), due: each(DateKind.all) }
+  plans = DateKind.all.map(first => plan(priced(car_with_shorter_lives(4, first), 150, buying)))
+  expect (plans[0] == plans[1]) == (buying.budget == 150 and buying.due is :step_downs)
+}
+
+test "any site that buys at step-downs gets the same plan, whichever dates are put first" {
+  seed = u64(each(0..300))
+  request = Request { ..with_buying(random_site(seed, 5), seed), rotate_every: each(1, 3) }
+  if not model.buys_at_step_downs(request) { return }
+  plans = DateKind.all.map(first => {
+    stagger = Stagger { gap: 3, look_ahead: 20, tries: 25, first }
+    plan(Request { ..request, goal: :staggered(stagger) })
+  })
+
+  expect plans[0] == plans[1]
 }
 
 fn spaces_both_dates(request: Request, gap: Int, first: DateKind) -> Bool {

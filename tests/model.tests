@@ -76,6 +76,13 @@ pub fn has_stepped_down(request: Request, unit: Unit) -> Bool {
   unit.wear + (fitting.map(position => position.rate).max() else 0) > unit.limit
 }
 
+// Whether buying is at step-downs, and some unit has a price that the budget covers.
+pub fn buys_at_step_downs(request: Request) -> Bool {
+  buying = request.buying else return false
+  cheapest = request.units.filter_map(each_unit => each_unit.price).min() else return false
+  buying.due is :step_downs and cheapest <= (buying.budget else cheapest)
+}
+
 // Every layout that the first service of a request may choose.
 pub fn legal_layouts(request: Request) -> List<List<Text?>> {
   usable = request.units.filter(unit => is_usable(request, unit))
