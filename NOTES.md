@@ -22,7 +22,7 @@
 10. Whichever dates I put first are never closer, up to the gap that I asked for, than an even plan
     would have them, in a plan that runs until the last of them. With buying, that's over the plan
     and its look-ahead together, against an even plan with the same buying. The even plan has the
-    same rotations.
+    same rotations. Where rule 16 applies, it's about the step-downs.
 11. No unit serves before it arrives, and no purchase arrives sooner than the lead time after its
     order.
 12. The total is exactly the sum of the purchases, and never over budget. Nothing is bought twice for
@@ -32,6 +32,8 @@
 14. Between rotations, a service that finds every position holding a unit that can serve there has no
     work at all.
 15. With rotations 1 apart, every service is a rotation, and the setting costs no time.
+16. If I buy at step-downs, and the budget covers some unit's price, a stagger puts step-downs first,
+    and gives the same plan whichever dates I chose.
 
 ## Other rules
 - Between rotations, the unit that moves up is taken from the gentlest position if that will be left
@@ -50,8 +52,9 @@
 - A unit that's too worn for its harshest position before it arrives steps down on the plan's start.
   That goes for one of mine that's on order, and for a new one that's bought at replacement dates.
 - Staggering spaces the dates that I put first, which are the replacements unless I choose the
-  step-downs. It makes their narrowest gap as wide as it can, up to the gap asked for, and then the
-  next narrowest. The other dates are spaced as far as that allows.
+  step-downs or rule 16 applies. It makes their narrowest gap as wide as it can, up to the gap asked
+  for, and then the next narrowest. The other dates are spaced as far as that allows.
+- Rule 16 goes by prices alone, even if the only unit that the budget covers is never bought for.
 - With step-downs first, one duty position and standbys, staggering should reach any gap that running
   the pumps in turn would. Between rotations a spare takes over before a standby, even out of turn.
 - A date on the plan's start is listed, but counts toward neither gap, and staggering ignores it.

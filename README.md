@@ -37,6 +37,8 @@ fn main() {
 
   for due in plan.replacements { Console.print("Replace {due.unit} on {due.date}") }
   if plan.first_shortage() is some(date) { Console.print("A position is empty from {date}") }
+
+  // If you buy at step-downs, read smallest_step_down_gap() instead.
   if plan.smallest_gap() is some(gap) and gap < 2 { Console.print("Some are only {gap} apart") }
 }
 ```
@@ -88,8 +90,8 @@ length.
 
 A gap may be out of reach, so look at the one that the plan gives. Staggering spaces the dates that
 you put `first`, which are `:replacements` unless you choose `:step_downs`, and then the others as
-far as that allows. It looks 1,000 periods past the plan's end, which means that a short plan
-already works toward the gap.
+far as that allows. [Buying](#buying) at step-downs puts those first for you. It looks 1,000 periods
+past the plan's end, which means that a short plan already works toward the gap.
 
 The plan knows nothing of units that wore out earlier. So if you plan again just after one does, the
 next may come sooner than the gap. The same goes for step-downs.
@@ -169,6 +171,18 @@ lead time.
 
 Under even wear, a whole generation falls due at about the same time. If a service has too few swaps
 to fit all the new units, positions stay empty until later ones do.
+
+**If you buy at step-downs, read `smallest_step_down_gap()`.** Those are the dates when you really
+replace a unit. So if the budget covers any unit's price, a stagger puts them first, whatever
+`first` says. `smallest_gap()` may then be none even if four tires come off together, since a unit
+that's put aside with a little life left never wears out. Otherwise, read the gap for the dates that
+you put first.
+
+```stet
+if budgeted.smallest_step_down_gap() is some(gap) and gap < 2 {
+  Console.print("Some fall due only {gap} apart")
+}
+```
 
 Both goals cover new units, and their dates count toward the gaps. A stagger goes on buying through
 its look-ahead, so it spaces later generations too. In the long run units can't fall due further
@@ -276,6 +290,7 @@ these rules is returned, since `plan` would panic instead:
 - That the dates which you put first are never closer, up to the gap that you asked for, than in an
   even plan that runs until the last of them. With buying, that's over the plan and its look-ahead
   together, against an even plan with the same buying. The even plan has the same rotations.
+- That buying at step-downs puts those first, and gives the same plan whichever dates you chose.
 - That with step-downs first, one duty position and standbys, a plan reaches the gap that running
   the pumps in turn would. Random sites of up to 7 pumps, whose standbys have one rate, are compared
   with a separate model, with and without buying. Mixed rates, one swap, 20 pumps and fewer

@@ -52,7 +52,8 @@ pub data Stagger {
   // The most alternatives to try. Each costs about as much as a plan that includes the look-ahead.
   // Left out, it's from 200 for a large site up to 2,000 for a small one.
   tries: Count? = none,
-  // Which dates to space first. The others are spaced as far as that allows.
+  // Which dates to space first. The others are spaced as far as that allows. It's always the
+  // step-downs if buying is at step-downs, and the budget covers some unit's price.
   first: DateKind = :replacements,
 }
 
@@ -89,6 +90,14 @@ pub data Request {
 pub fn Request.with_units(self, take units: List<Unit>) -> Request { Request { ..self, units } }
 
 pub fn Request.lead_time(self) -> Count { @buying?.lead_time else 0 }
+
+// The dates that a stagger spaces first. A caller who buys at step-downs really replaces units on
+// those dates, and the old ones may never be used up.
+pub fn Request.spaced_first(self, chosen: DateKind) -> DateKind {
+  buying = @buying else return chosen
+  can_buy = @units.any(unit => unit.price is some(price) and buying.can_afford(0, price))
+  if buying.due is :step_downs and can_buy { :step_downs } else { chosen }
+}
 
 // Why a request was refused. Each text is the name at fault.
 pub type Problem =

@@ -2,7 +2,7 @@
 
 import time { Date }
 import ../calendar
-import ../inputs { Request, Unit }
+import ../inputs { Request, Stagger, Unit }
 import ../rules
 import ../shortages { Prices }
 import ./names
@@ -31,7 +31,8 @@ pub fn choose(request: Request, dates: [Date]) -> Schedule {
 
   var run = Run.new(request), stocked = copy request
   if request.goal is :staggered(stagger) {
-    run.policy = choose_policy(run, stagger, request.periods)
+    first = request.spaced_first(stagger.first)
+    run.policy = choose_policy(run, Stagger { ..stagger, first }, request.periods)
   }
 
   var layouts = List<List<Text?>>(), prices = List<Prices?>()

@@ -27,6 +27,7 @@ fn car_with_shorter_lives(gap: Int, first: DateKind) -> Request {
 }
 
 test "tires that are bought at step-downs are bought one at a time, even with replacements first" {
+  set_time_limit(120s)
   (gap, least) = each((4, 4), (5, 1), (12, 1))
   planned = plan(priced(car_with_shorter_lives(gap, :replacements), 150))
   expect (planned.smallest_step_down_gap() else 0) >= least

@@ -184,7 +184,8 @@ test "nor are they with buying, over the plan and its look-ahead together" {
   first = each(DateKind.all)
   stagger = Stagger { gap: 3, look_ahead: 0, tries: 25, first }
   whole = plan(Request { ..request, goal: :staggered(stagger) })
-  expect gap_within(3, whole, first) >= gap_within(3, plan(request), first)
+  spaced: DateKind = if model.buys_at_step_downs(request) { :step_downs } else { first }
+  expect gap_within(3, whole, spaced) >= gap_within(3, plan(request), spaced)
 
   short = plan(Request {
     ..request,
@@ -203,7 +204,8 @@ test "nor are they with fewer rotations, against an even plan that has the same 
   first = each(DateKind.all)
   stagger = Stagger { gap: 3, look_ahead: 0, tries: 25, first }
   whole = plan(Request { ..request, goal: :staggered(stagger) })
-  expect gap_within(3, whole, first) >= gap_within(3, plan(request), first)
+  spaced: DateKind = if model.buys_at_step_downs(request) { :step_downs } else { first }
+  expect gap_within(3, whole, spaced) >= gap_within(3, plan(request), spaced)
 
   // The look-ahead goes on with the plan's count of services.
   short = plan(Request {
