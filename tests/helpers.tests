@@ -1,4 +1,4 @@
-import rotation { Buying, Fit, Goal, Period, Position, Replacement, Request, Stagger, Unit }
+import rotation { Buying, DateKind, Fit, Goal, Period, Plan, Position, Replacement, Request, Stagger, Unit }
 import time { Date }
 
 pub fn unit(name: Str, limit: Int, wear: Int = 0, take fits: Fit = :anywhere) -> Unit {
@@ -90,4 +90,14 @@ pub fn duty_and_standbys(periods: Int, stagger: Stagger) -> Request {
   units = ["A", "B", "C"].map(name => unit(name, 20_000))
   positions = [position("duty", 500, "A"), position("p", 2, "B"), position("q", 2, "C")]
   Request { ..daily(units, positions, 2, periods), interval: :months(1), goal: :staggered(stagger) }
+}
+
+// The smallest gap between dates of one kind, up to `most`.
+pub fn gap_within(most: Int, planned: Plan, kind: DateKind) -> Int {
+  gap = match kind {
+    :replacements => planned.smallest_gap()
+    :step_downs => planned.smallest_step_down_gap()
+  }
+
+  min(gap else most, most)
 }

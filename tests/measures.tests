@@ -1,7 +1,8 @@
 // Units that share no position may have their wear in different measures.
 
-import rotation { Request, Stagger, plan }
-import ./helpers { position, readme_car, unit }
+import random
+import rotation { DateKind, Request, Stagger, plan }
+import ./helpers { daily, gap_within, position, priced, readme_car, unit }
 
 // README.md's car, with five filters for four positions of their own. A filter lasts 40 periods.
 fn car_with_filters(filter_rate: Int) -> Request {
@@ -21,4 +22,55 @@ fn car_with_filters(filter_rate: Int) -> Request {
 test "tires and filters are spaced apart, whatever the filters' wear is measured in" {
   planned = plan(car_with_filters(each(1, 1000, 1_000_000, 1_000_000_000)))
   expect planned.replacements.size == 10 and planned.smallest_gap() is some(2..)
+}
+
+// Adds new units that fit only these new positions. Any beyond the positions are spares.
+fn add_group(edit request: Request, limits: [Int], rates: [Int], scale: Int) {
+  first = request.units.size
+  added = List.filled_by(rates.size, at => {
+    position("p{first + at}", rates[at] * scale, "u{first + at}")
+  })
+
+  for at, limit in limits {
+    fits = added.map(place => place.name)
+    request.units.push(unit("u{first + at}", limit * scale, fits: :only(fits)))
+  }
+
+  request.positions.append(added)
+}
+
+// A site with a group for each scale, and a swap for each position. A seed gives the same site
+// whatever the scales are.
+fn grouped_site(seed: u64, scales: [Int]) -> Request {
+  var rng = random.new(seed), request = daily([], [], 0, 60)
+  for scale in scales {
+    rates = List.filled_by(rng.between(1, 3), _ => rng.below(5))
+    (life, spread) = (rng.between(20, 60), [1, 20][rng.below(2)])
+    limits = List.filled_by(rates.size + rng.below(3), _ => life + rng.below(spread))
+    add_group(edit request, limits, rates, scale)
+  }
+
+  request.swaps_per_service = request.positions.size
+  request.rotate_every = [1, 1, 3][rng.below(3)]
+  if rng.below(3) == 0 { priced(request, 1) } else { request }
+}
+
+test "any site is spaced just as widely when its groups are measured differently" {
+  seed = u64(each(0..100))
+  first = each(DateKind.all)
+  stagger = Stagger { gap: 4, look_ahead: 0, tries: 40, first }
+  gaps = [[1, 1, 1], [1000, 1, 7], [3, 1_000_000_000_000, 1000]].map(scales => {
+    request = grouped_site(seed, scales[..2 + Int(seed % 2)])
+    gap_within(4, plan(Request { ..request, goal: :staggered(stagger) }), first)
+  })
+
+  expect gaps.min() == gaps.max()
+}
+
+test "pumps are run in turn, whether or not an unrelated position has a larger rate" {
+  var request = daily([], [], 2, 300)
+  add_group(edit request, [1000], [1], each(1, 1_000_000))
+  add_group(edit request, [10_156, 5926, 10_105], [100, 2, 2], 1)
+  request.goal = :staggered(Stagger { gap: 98, look_ahead: 0, tries: 60, first: :step_downs })
+  expect plan(request).smallest_step_down_gap() is some(98..)
 }

@@ -1,5 +1,5 @@
 import rotation { DateKind, Plan, Request, Stagger, plan }
-import ./helpers { car, daily, duty_and_standbys, layouts, position, priced, unit }
+import ./helpers { car, daily, duty_and_standbys, gap_within, layouts, position, priced, unit }
 import ./model
 import ./sites { random_site, with_buying }
 
@@ -234,13 +234,4 @@ test "a look-ahead ends once the site has run down, however far off the next rot
   stagger = Stagger { gap: 8, look_ahead: Int.max_value(), tries: 5 }
   request = Request { ..car(5, 4, 10), goal: :staggered(stagger), rotate_every: Int.max_value() }
   expect plan(request).periods.size == 10
-}
-
-fn gap_within(most: Int, planned: Plan, kind: DateKind) -> Int {
-  gap = match kind {
-    :replacements => planned.smallest_gap()
-    :step_downs => planned.smallest_step_down_gap()
-  }
-
-  min(gap else most, most)
 }
