@@ -93,6 +93,14 @@ you put `first`, which are `:replacements` unless you choose `:step_downs`, and 
 far as that allows. [Buying](#buying) at step-downs puts those first for you. It looks 1,000 periods
 past the plan's end, which means that a short plan already works toward the gap.
 
+Units that share no wearing position may be in different measures, such as tires in kilometers and
+filters in quarters, and a stagger spaces them as well in any. There are two limits, both **when
+swaps are scarce:**
+- Even wear favors the units with larger numbers, and may never rotate the others. To avoid that,
+  allow more swaps, or multiply the smaller rates, limits and wear until the rates are alike.
+- Under either goal, the empty position with the largest rate is filled first, in whatever measure.
+  That can change the gap that a stagger reaches.
+
 The plan knows nothing of units that wore out earlier. So if you plan again just after one does, the
 next may come sooner than the gap. The same goes for step-downs.
 
@@ -290,6 +298,8 @@ these rules is returned, since `plan` would panic instead:
 - That the dates which you put first are never closer, up to the gap that you asked for, than in an
   even plan that runs until the last of them. With buying, that's over the plan and its look-ahead
   together, against an even plan with the same buying. The even plan has the same rotations.
+- That a stagger reaches the same gap in any measures. Random sites with a swap for each position
+  are planned in three, and fewer swaps have a few fixed cases.
 - That buying at step-downs puts those first, and gives the same plan whichever dates you chose.
 - That with step-downs first, one duty position and standbys, a plan reaches the gap that running
   the pumps in turn would. Random sites of up to 7 pumps, whose standbys have one rate, are compared

@@ -27,6 +27,6 @@ pub fn Run.renew(edit self, worn: Int) -> Count {
   arrival = max(@state.elapsed, @lead_time)
   @site.add_like(worn, arrival)
   @state.add(@site.limits[worn])
-  @policy.add_unit(worn, @site.limits[worn] - @state.lives[worn])
+  @policy.add_unit(worn, @site.measure.life(worn, @site.limits[worn] - @state.lives[worn]))
   arrival
 }

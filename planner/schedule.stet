@@ -32,7 +32,9 @@ pub fn choose(request: Request, dates: [Date]) -> Schedule {
   var run = Run.new(request), stocked = copy request
   if request.goal is :staggered(stagger) {
     first = request.spaced_first(stagger.first)
-    run.policy = choose_policy(run, Stagger { ..stagger, first }, request.periods)
+    (policy, measure) = choose_policy(run, Stagger { ..stagger, first }, request.periods)
+    run.policy = policy
+    run.site.measure = measure
   }
 
   var layouts = List<List<Text?>>(), prices = List<Prices?>()

@@ -94,7 +94,10 @@ fn Service.swaps_for(self, position: Int, unit: Int?) -> Int {
 // The score, and then the swaps that are left. A greater standing is better.
 pub fn Service.standing(self) -> (i128, Int) {
   var score: i128 = 0
-  for position, held in @layout { score += i128(@priority(held)) * @site.rates[position] }
+  for position, held in @layout {
+    score += i128(@priority(held)) * @site.measure.rates[position]
+  }
+
   (score, @swaps_left)
 }
 
@@ -102,7 +105,7 @@ pub fn Service.standing(self) -> (i128, Int) {
 // An empty position adds nothing to it, so it also rises if a unit moves to a harsher one that's
 // empty.
 pub fn Service.gain(self, position: Int, unit: Int?) -> i128 {
-  i128(@priority(unit) - @priority(@layout[position])) * @site.rates[position]
+  i128(@priority(unit) - @priority(@layout[position])) * @site.measure.rates[position]
 }
 
 pub fn Service.priority(self, held: Int?) -> Int {

@@ -3,6 +3,7 @@
 import ../calendar
 import ../inputs { Count, Positive, Request, Wear }
 import ../rules
+import ./measure { Measure }
 
 // The unit in each position.
 pub type Layout = List<Int?>
@@ -22,6 +23,7 @@ pub data Site {
   arrivals: List<Count>,
   allowance: Count,
   rotate_every: Positive,
+  measure: Measure,
 }
 
 // What changes from one period to the next.
@@ -56,6 +58,7 @@ pub fn Site.new(request: Request) -> Site {
     ),
     allowance: request.swaps_per_service,
     rotate_every: request.rotate_every,
+    measure: Measure.as_given(rates, harshest_first),
   }
 }
 
@@ -79,6 +82,7 @@ pub fn Site.add_like(edit self, unit: Int, arrival: Count) {
   @least_life.push(@least_life[unit])
   @harshest_rate.push(@harshest_rate[unit])
   @arrivals.push(arrival)
+  @measure.add_like(unit)
 }
 
 // Adds a spare.

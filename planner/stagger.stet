@@ -10,10 +10,14 @@
 import random { Rng }
 import ../inputs { DateKind, Stagger }
 import ./biases { Biases }
+import ./measure { Measure }
 import ./run { Run }
 import ./site { Site }
 import ./step { Policy, next_layout }
 import ./turns { likely_orders }
+
+// After this many tries that gain nothing, the search has probably met a dead end.
+const patience = 250
 
 // A unit has too little life left once `period` periods have passed. `origin` is the caller's unit
 // that it descends from, or itself if it wasn't bought.
@@ -35,21 +39,37 @@ data Trial {
   second: Spacing,
 }
 
-pub fn choose_policy(start: Run, stagger: Stagger, periods: Int) -> Policy {
+// Returns the policy, and the measure that it's to be run in.
+pub fn choose_policy(start: Run, stagger: Stagger, periods: Int) -> (Policy, Measure) {
+  horizon = periods + min(stagger.look_ahead, Int.max_value() - periods)
+  even = run_trial(start, :even, stagger, horizon, none)
+  if even.is_apart() or stagger.tries == 0 { return (:even, start.site.measure) }
+
+  measure = Measure.common(start.site.rates, start.site.fits)
+    else return (search(start, even, stagger, horizon).policy, start.site.measure)
+
+  // Even wear goes by the caller's numbers, so in this measure it may be another plan.
+  converted = Run { ..start, site: Site { ..start.site, measure } }
+  best = search(converted, run_trial(converted, :even, stagger, horizon, none), stagger, horizon)
+  if best.score() > even.score() { (best.policy, measure) } else { (:even, start.site.measure) }
+}
+
+// Returns the best trial that it finds, which may be the even one.
+fn search(start: Run, even: Trial, stagger: Stagger, horizon: Int) -> Trial {
   (site, state) = (start.site, start.state)
+  lives = site.measure.lives(state.lives)
 
   // The seed is fixed, so that the same request always gets the same plan.
   var rng = random.new(1)
-  horizon = periods + min(stagger.look_ahead, Int.max_value() - periods)
-  var current_biases = Biases.new(List.filled(state.lives.size, i128(0)), 0)
-  var best = run_trial(start, :even, stagger, horizon, none)
-  var current = best
+  no_biases = Biases.new(List.filled(lives.size, i128(0)), 0)
+  var current_biases = no_biases
+  var best = even, current = even, last_gain = 0
   gap_in_sight = min(stagger.gap, best.first.expiries.last()?.period else 0)
-  steps = staircase_steps(site, state.lives, gap_in_sight)
+  steps = staircase_steps(site, lives, gap_in_sight)
   orders = if stagger.first is :step_downs { likely_orders(site, state) } else { [] }
   tries = stagger.tries else default_tries(site)
   for attempt in 0..tries {
-    if best.first.is_apart() and best.second.is_apart() { break }
+    if best.is_apart() { break }
 
     // These come after the staircases, which may reach the gap without using any unit up so early.
     if orders.get(attempt - steps.size) is some(priorities) {
@@ -58,9 +78,16 @@ pub fn choose_policy(start: Run, stagger: Stagger, periods: Int) -> Policy {
       continue
     }
 
+    // Units that share no positions leave the search many dead ends, so it may begin again.
+    if site.measure.duties.size > 1 and attempt - last_gain > patience {
+      current = even
+      current_biases = no_biases
+      last_gain = attempt
+    }
+
     narrow = if current.first.is_apart() { current.second } else { current.first }
     biases = if attempt < steps.size {
-      staircase(state.lives, steps[attempt])
+      staircase(lives, steps[attempt])
     } else if start.buyer.may_buy() and attempt > tries / 4 {
       nudged(site, current_biases, narrow, stagger.gap, edit rng)
     } else {
@@ -76,13 +103,14 @@ pub fn choose_policy(start: Run, stagger: Stagger, periods: Int) -> Policy {
 
     trial = run_trial(start, :biased(biases), stagger, horizon, current)
     if trial.score() > best.score() { best = trial }
+    if not current.is_no_worse(trial) { last_gain = attempt }
     if trial.is_no_worse(current) {
       current = trial
       current_biases = biases
     }
   }
 
-  best.policy
+  best
 }
 
 // A small site's trials are cheap, and it needs more of them, since it may have few good answers.
@@ -90,6 +118,8 @@ fn default_tries(site: Site) -> Int {
   pairs = site.fits.size * site.rates.size
   (100_000 / max(pairs, 1)).clamp(200, 2000)
 }
+
+fn Trial.is_apart(self) -> Bool { @first.is_apart() and @second.is_apart() }
 
 // A greater score is better.
 fn Trial.score(self) -> (List<Int>, List<Int>) { (@first.gaps, @second.gaps) }
@@ -254,5 +284,5 @@ fn nudged(site: Site, take biases: Biases, spacing: Spacing, gap: Int, edit rng:
 
 // About how much bias moves a unit's date by one period, which is the mean rate.
 fn bias_per_period(site: Site) -> i128 {
-  max(site.rates.sum(rate => i128(rate)) / max(site.rates.size, 1), 1)
+  max(site.measure.rates.sum(rate => i128(rate)) / max(site.rates.size, 1), 1)
 }

@@ -36,8 +36,8 @@ pub fn next_layout(site: Site, state: State, policy: Policy) -> Layout {
   }
 
   priorities = match policy {
-    :even => copy state.lives
-    :biased(biases) => biases.priorities(state.lives)
+    :even => site.measure.lives(state.lives)
+    :biased(biases) => biases.priorities(site.measure.lives(state.lives))
     :in_turn(fixed) => copy fixed
   }
 
@@ -51,7 +51,9 @@ pub fn next_layout(site: Site, state: State, policy: Policy) -> Layout {
   if not begin_long_chain(edit service) {
     match policy {
       :even | :biased(_) => exchange(edit service)
-      :in_turn(_) => hand_over(edit service)
+      :in_turn(_) => {
+        for duty in site.measure.duties { hand_over(edit service, duty) }
+      }
     }
   }
 

@@ -1,5 +1,5 @@
-// Runs the units in turn: each has the harshest position until it steps down, and the others stay
-// where they are.
+// Runs the units in turn: each has its group's harshest position until it steps down, and the
+// others stay where they are.
 //
 // Biases can't be relied on for this. `fill` gives that position to any unit that takes the fewest
 // swaps, and `exchange` may have too few left to put the right one there until a period later.
@@ -10,10 +10,10 @@ import ./site { Site, State }
 // Returns the units' priorities, for each order that's worth trying. Units wear as they wait, so
 // the one with the least life may have to go first, or the one that waits in the harshest position.
 pub fn likely_orders(site: Site, state: State) -> List<List<Int>> {
-  duty = site.harshest_first.first() else return []
+  lives = site.measure.lives(state.lives)
   listed = List.filled_by(state.lives.size, unit => unit)
-  shortest_first = listed.sorted_by(unit => state.lives[unit])
-  placed = site.harshest_first.filter_map(position => state.layout[position])
+  shortest_first = listed.sorted_by(unit => lives[unit])
+  placed = site.measure.harshest_first.filter_map(position => state.layout[position])
   harshest_first = placed + shortest_first.filter(unit => not placed.has(unit))
   [shortest_first, harshest_first, listed].map(order => {
     var priorities = List.filled(order.size, 0)
@@ -21,7 +21,9 @@ pub fn likely_orders(site: Site, state: State) -> List<List<Int>> {
 
     // `hand_over` knows the first turn by its priority, so that mustn't go to scrap.
     present = order.filter(unit => site.has_arrived(unit, state.elapsed))
-    if present.first_where(unit => site.can_serve(unit, state.lives[unit], duty)) is some(first) {
+    for duty in site.measure.duties {
+      first =
+        present.first_where(unit => site.can_serve(unit, state.lives[unit], duty)) else continue
       priorities[first] = order.size + 1
     }
 
@@ -29,10 +31,9 @@ pub fn likely_orders(site: Site, state: State) -> List<List<Int>> {
   })
 }
 
-// After `fill`, gives the harshest position to the unit of highest priority that can serve there,
-// if the allowance permits. The same rates are served.
-pub fn hand_over(edit service: Service) {
-  duty = service.site.harshest_first.first() else return
+// After `fill`, gives a duty to the unit of highest priority that can serve there, if the allowance
+// permits. The same rates are served.
+pub fn hand_over(edit service: Service, duty: Int) {
   stand_in = service.layout[duty] else return
   units =
     List.filled_by(service.site.fits.size, unit => unit).filter(unit => service.has_arrived(unit))
@@ -41,7 +42,7 @@ pub fn hand_over(edit service: Service) {
 
   // Only the very first turn may cut another short. One that began out of order runs its course.
   home = service.position_before(stand_in)
-  if home == duty and next != units.max_by(unit => service.priority(unit)) { return }
+  if home == duty and units.any(unit => service.priority(unit) > service.priority(next)) { return }
 
   to_duty = Placement { position: duty, unit: next }
   vacated = service.layout.find(next) else {

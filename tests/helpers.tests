@@ -1,4 +1,6 @@
-import rotation { Buying, DateKind, Fit, Goal, Period, Plan, Position, Replacement, Request, Stagger, Unit }
+import rotation {
+  Buying, DateKind, Fit, Goal, Period, Plan, Position, Replacement, Request, Stagger, Unit,
+}
 import time { Date }
 
 pub fn unit(name: Str, limit: Int, wear: Int = 0, take fits: Fit = :anywhere) -> Unit {

@@ -2,7 +2,9 @@
 
 import random
 import rotation { DateKind, Request, Stagger, plan }
+import ./flow
 import ./helpers { daily, gap_within, position, priced, readme_car, unit }
+import ./model
 
 // README.md's car, with five filters for four positions of their own. A filter lasts 40 periods.
 fn car_with_filters(filter_rate: Int) -> Request {
@@ -73,4 +75,36 @@ test "pumps are run in turn, whether or not an unrelated position has a larger r
   add_group(edit request, [10_156, 5926, 10_105], [100, 2, 2], 1)
   request.goal = :staggered(Stagger { gap: 98, look_ahead: 0, tries: 60, first: :step_downs })
   expect plan(request).smallest_step_down_gap() is some(98..)
+}
+
+test "even wear spends scarce swaps on the larger numbers" {
+  var request = daily([], [], 2, 20)
+  add_group(edit request, [60_000; 5], [4000, 4000, 2000, 2000], 1)
+  add_group(edit request, [100, 100], [3, 1], 1)
+  expect plan(request).periods[19].wear[5..] == [60, 20]
+}
+
+test "a stagger shares them out" {
+  few_swaps = Request { ..car_with_filters(each(1, 1_000_000_000)), swaps_per_service: each(1, 2) }
+  expect plan(few_swaps).smallest_gap() is some(2..)
+}
+
+test "a position that wears nothing can be shared by units in different measures" {
+  var request = car_with_filters(each(1, 1_000_000_000))
+  request.positions.push(position("shelf", 0))
+  for edit each_unit in request.units {
+    if edit each_unit.fits is :only(names) { names.push("shelf") }
+  }
+
+  expect plan(request).smallest_gap() is some(2..)
+}
+
+test "the gentler position is left empty, however little its rate differs" {
+  var request = grouped_site(u64(each(0..40)), [1, 1_000_000_000_000])
+  for at, edit place in request.positions { place.rate += at }
+  request.rotate_every = 1
+  request.goal = :staggered(Stagger { gap: 4, look_ahead: 0, tries: 20 })
+  for (now, layout) in model.services(request) {
+    expect model.filled_rates(now, layout) == flow.harshest_rates(now, model.filled(layout))
+  }
 }
