@@ -1,6 +1,6 @@
 // Plans large sites of several shapes, and checks that each plan meets its goal.
 
-import rotation { Buying, Fit, Plan, Position, Request, Stagger, Unit }
+import rotation { Buying, DateKind, Fit, Plan, Position, Request, Stagger, Unit }
 import time { Date }
 
 // Every third unit fits only every other position.
@@ -68,6 +68,7 @@ fn main() {
   check_scarce_units()
   check_buying()
   check_staggered_buying()
+  check_short_lives()
   check_rotations()
 }
 
@@ -166,6 +167,32 @@ fn check_spaced(label: Str, request: Request, gap: Int) {
   if (plan.smallest_step_down_gap() else 0) < gap {
     panic("two units step down too close together")
   }
+}
+
+fn check_short_lives() {
+  two_rates = like_units(60, 6, List.filled(20, 2) + List.filled(20, 1), 40, 12)
+  _ = staggered_year("at two rates", Request { ..two_rates, rotate_every: 6 }, :step_downs)
+
+  plan = staggered_year("at one rate", like_units(60, 6, List.filled(60, 1), 60, 12), :replacements)
+  expected = List<Text>.filled(60, "2027-07-01") + List<Text>.filled(60, "2028-01-01")
+  if plan.purchases.map(order => "{order.ordered}") != expected or plan.total_cost != 1200 {
+    panic("60 filters should be bought every six months")
+  }
+}
+
+fn staggered_year(label: Str, take request: Request, first: DateKind) -> Plan {
+  for edit unit in request.units { unit.price = 10 }
+  for at, edit position in request.positions { position.holds = "u{at}" }
+  request.start = Date { year: 2027, month: 1, day: 1 }
+  request.interval = :months(1)
+  request.buying = Buying {}
+  request.goal = :staggered(Stagger { gap: 1, first })
+
+  began = Clock.monotonic()
+  plan = timed("staggered buying, 60 short-lived filters {label}", request)
+  if Clock.monotonic() - began >= 1m { panic("that should take less than a minute") }
+  if plan.first_shortage() is some(date) { panic("a shortage on {date}") }
+  plan
 }
 
 fn check_rotations() {
