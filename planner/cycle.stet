@@ -13,8 +13,7 @@ data Path { gain: i128, taker: Int? }
 // Returns the placements of a cycle that raises the score, however many swaps it takes.
 pub fn find_cycle(service: Service) -> List<Placement>? {
   store = service.store()
-  spares = service.spares()
-  best_spares = List.filled_by(store, position => service.best_spare(spares, position))
+  best_spares = service.best_spares()
   var paths = List.filled(store + 1, Path { gain: 0, taker: none })
   for _ in 0..paths.size {
     changed = try extend_paths(edit paths, service, best_spares)

@@ -10,6 +10,9 @@ import ./service { Placement, Service }
 // A change to one or two positions.
 data Move { first: Placement, second: Placement?, gain: i128, swaps: Int }
 
+// The best move so far, and the least that another has to gain to beat it.
+data Best { move: Move? = none, least_gain: i128 = 0 }
+
 pub fn exchange(edit service: Service) {
   claim terminates
 
@@ -40,26 +43,39 @@ fn Move.placements(self) -> List<Placement> {
   if @second is some(second) { [@first, second] } else { [@first] }
 }
 
+// Nearly all of a large site's time goes here, so most moves are ruled out by their gain alone.
 fn best_move(service: Service) -> Move? {
-  spares = service.spares()
-  rates = service.site.rates
-  var best: Move? = none
-  for position, held in service.layout {
-    for other in 0..position { keep_better(edit best, trading(service, position, other)) }
+  rates = service.site.measure.rates
+  priorities = service.layout.map(held => service.priority(held))
+  best_spares = service.best_spares()
+  var best = Best {}
+  for position, priority in priorities {
+    rate = rates[position]
+    for other in 0..position {
+      gain = i128(priorities[other] - priority) * (rate - rates[other])
+      if gain >= best.least_gain { best.offer(trading(service, position, other, gain)) }
+    }
 
-    if held is none { continue }
+    if service.layout[position] is none { continue }
 
-    for spare in spares { keep_better(edit best, replacing(service, position, spare)) }
+    // No other spare gains as much as the best, but the one that was there takes no swap.
+    spare = best_spares[position] else continue
+    taken_out = service.taken_out_of(position) else spare
+    best.offer(replacing(service, position, min(spare, taken_out)))
+    if taken_out != spare {
+      best.offer(replacing(service, position, max(spare, taken_out)))
+    }
 
-    spare = service.best_spare(spares, position) else continue
-    for other, rate in rates {
-      if rate > rates[position] or not service.can_serve(spare, other) {
-        keep_better(edit best, relaying(service, spare, position, other))
+    spare_gain = service.gain(position, spare)
+    for other, other_rate in rates {
+      gain = spare_gain + i128(priority - priorities[other]) * other_rate
+      if gain >= best.least_gain and (other_rate > rate or not service.can_serve(spare, other)) {
+        best.offer(relaying(service, spare, position, other, gain))
       }
     }
   }
 
-  best
+  best.move
 }
 
 // Puts a spare in place of a position's unit, if that's allowed and worthwhile.
@@ -73,11 +89,9 @@ fn replacing(service: Service, position: Int, spare: Int) -> Move? {
 }
 
 // Trades what two positions hold, if that's allowed and worthwhile. Either may be empty.
-fn trading(service: Service, a: Int, b: Int) -> Move? {
+fn trading(service: Service, a: Int, b: Int, gain: i128) -> Move? {
   for_a = service.layout[b]
   for_b = service.layout[a]
-  gain = service.gain(a, for_a) + service.gain(b, for_b)
-  if gain < 0 { return none }
   swaps = service.extra_swaps(a, for_a) + service.extra_swaps(b, for_b)
   if not is_worthwhile(gain, swaps, service.swaps_left) { return none }
   if for_a is some(unit) and not service.can_serve(unit, a) { return none }
@@ -95,10 +109,8 @@ fn trading(service: Service, a: Int, b: Int) -> Move? {
 //
 // With one swap for each service, a fresh unit has no other way out of its position, since
 // replacing it with a more worn spare is a loss in itself. So then a relay may span two services.
-fn relaying(service: Service, spare: Int, from: Int, to: Int) -> Move? {
+fn relaying(service: Service, spare: Int, from: Int, to: Int, gain: i128) -> Move? {
   freed = try service.layout[from]
-  gain = service.gain(from, spare) + service.gain(to, freed)
-  if gain < 0 { return none }
   swaps = service.extra_swaps(from, spare) + service.extra_swaps(to, freed)
   may_span = service.site.allowance == 1 and service.swaps_left == 1
   if not is_worthwhile(gain, swaps, if may_span { 2 } else { service.swaps_left }) { return none }
@@ -117,11 +129,12 @@ fn is_worthwhile(gain: i128, swaps: Int, most_swaps: Int) -> Bool {
 }
 
 // Compares gain for each swap. A move that takes none is ranked as if it took one.
-fn keep_better(edit best: Move?, candidate: Move?) {
+fn Best.offer(edit self, candidate: Move?) {
   move = candidate else return
-  if best is some(other) and other.gain * max(move.swaps, 1) >= move.gain * max(other.swaps, 1) {
+  if @move is some(other) and other.gain * max(move.swaps, 1) >= move.gain * max(other.swaps, 1) {
     return
   }
 
-  best = move
+  @move = move
+  @least_gain = move.gain / max(move.swaps, 1) + 1
 }

@@ -39,3 +39,37 @@ test "each cycle is legal and raises the score, given the swaps for it" {
     }
   }
 }
+
+test "no trade, spare or relay upward gains more for each swap than the move that's chosen" {
+  for (now, _) in model.services(random_site(u64(each(0..150)), 8)) {
+    (plant, state) = (Site.new(now), State.new(now))
+    var service = Service.new(plant, state, state.lives)
+    fill(edit service)
+    var moves = List<Move?>()
+    for position, held in service.layout {
+      expect service.best_spares()[position] == service.best_spare(service.spares(), position)
+      for other, other_held in service.layout {
+        gain = service.gain(position, other_held) + service.gain(other, held)
+        moves.push(trading(service, position, other, gain))
+      }
+
+      for spare in service.spares() {
+        if held is none or not service.can_serve(spare, position) { continue }
+        moves.push(replacing(service, position, spare))
+        for other in 0..service.layout.size {
+          gain = service.gain(position, spare) + service.gain(other, held)
+          if plant.rates[other] > plant.rates[position] {
+            moves.push(relaying(service, spare, position, other, gain))
+          }
+        }
+      }
+    }
+
+    chosen = best_move(service)
+    for candidate in moves {
+      move = candidate else continue
+      expect chosen is some(best)
+        and best.gain * max(move.swaps, 1) >= move.gain * max(best.swaps, 1)
+    }
+  }
+}

@@ -14,6 +14,8 @@ pub type Service {
   priorities: [Int],
   pub readonly layout: Layout,
   is_spare: List<Bool>,
+  // The units that have arrived and aren't worn out, from the highest priority down.
+  ranked: List<Int>,
   pub readonly swaps_left: Int,
 }
   // Whatever a search proposes, and wherever it stops, the layout is a legal one.
@@ -33,7 +35,16 @@ pub fn Service.new(site: Site, state: State, priorities: [Int]) -> Service {
     }
   }
 
-  Service { site, state, priorities, layout, is_spare, swaps_left: site.allowance }
+  var ranked = List<Int>()
+  ranked.reserve(state.lives.size)
+  for unit, life in state.lives {
+    if not site.is_worn_out(unit, life) and site.has_arrived(unit, state.elapsed) {
+      ranked.push(unit)
+    }
+  }
+
+  ranked.sort_by(unit => -priorities[unit])
+  Service { site, state, priorities, layout, is_spare, ranked, swaps_left: site.allowance }
 }
 
 // Begins the same service again, on a site that may have other fits.
@@ -60,16 +71,7 @@ pub fn Service.position_before(self, unit: Int) -> Int? { @state.layout.find(uni
 pub fn Service.store(self) -> Size { @layout.size }
 
 // The units that have arrived, are in no position, and aren't worn out.
-pub fn Service.spares(self) -> List<Int> {
-  var spares = List<Int>()
-  for unit, is_spare in @is_spare {
-    if is_spare and not @site.is_worn_out(unit, @state.lives[unit]) and @has_arrived(unit) {
-      spares.push(unit)
-    }
-  }
-
-  spares
-}
+pub fn Service.spares(self) -> List<Int> { @ranked.filter(unit => @is_spare[unit]) }
 
 // Returns the one of `spares` with the highest priority that can serve in a position.
 pub fn Service.best_spare(self, spares: [Int], position: Int) -> Int? {
@@ -80,6 +82,31 @@ pub fn Service.best_spare(self, spares: [Int], position: Int) -> Int? {
   }
 
   best
+}
+
+// Returns `best_spare` for each position. With buying, half-worn spares can pile up, so each is
+// only tried in the positions that it has the life for, and that have no better one.
+pub fn Service.best_spares(self) -> List<Int?> {
+  var best: List<Int?> = List.filled(@layout.size, none)
+  var open = @site.harshest_first.reversed()
+  for unit in @ranked {
+    if not @is_spare[unit] { continue }
+    gentlest = open.first() else break
+    if @state.lives[unit] < @site.rates[gentlest] { continue }
+    for position in open {
+      if @can_serve(unit, position) { best[position] = unit }
+    }
+
+    open.retain(position => best[position] is none)
+  }
+
+  best
+}
+
+// The unit that a position held when the service began, if it's a spare now.
+pub fn Service.taken_out_of(self, position: Int) -> Int? {
+  unit = try @state.layout[position]
+  if @is_spare[unit] { unit } else { none }
 }
 
 // How many more swaps the service takes if `position` gets `unit`: 1, 0 or -1.
