@@ -82,4 +82,7 @@
   order on February 28 with a lead time of 1 arrives on March 31.
 - What a stagger buys in its look-ahead comes from what's left of the budget, but isn't listed or
   counted in the total.
+- If an even plan would have more dates than periods, over the plan and its look-ahead, a stagger
+  first tries to space just the earliest: one for each of my units, and 200 more. If it can't keep
+  even those a period apart, it looks no further.
 - A stagger may put a new unit to work ahead of older ones, which then go on waiting or standing by.

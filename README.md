@@ -198,8 +198,10 @@ apart, on average, than the site uses them up, which for this car is every 5 per
 share no positions are harder to keep apart, and may fall short of a gap that's possible.
 
 With buying, a staggered car takes under a second if its gap is easy to reach, and up to about 10
-seconds if it isn't. 60 units take up to a minute. The site no longer runs down, so a trial may run
-for the whole `look_ahead`: don't use a huge one to mean "forever".
+seconds if it isn't. 60 units take up to a minute, however short their lives. Longer-lived ones can
+take two if nearly every position has a rate of its own, and a swap at every service. The site no
+longer runs down, so a trial may run for the whole `look_ahead`: don't use a huge one to mean
+"forever".
 
 ### Planning again with an order outstanding
 

@@ -19,6 +19,9 @@ import ./turns { likely_orders }
 // After this many tries that gain nothing, the search has probably met a dead end.
 const patience = 250
 
+// How many new units' dates a trial covers, besides the caller's, if they can't all be kept apart.
+const sampled_purchases = 200
+
 // A unit has too little life left once `period` periods have passed. `origin` is the caller's unit
 // that it descends from, or itself if it wasn't bought.
 data Expiry { unit: Int, origin: Int, period: Int }
@@ -33,6 +36,9 @@ data Spacing {
 
 data Trial {
   policy: Policy,
+  measure: Measure,
+  // The number of periods that it's judged over.
+  horizon: Int,
   // The kind of date that the caller put first, and then the other. Units can step down together
   // and still wear out far apart, if they then queue for a much gentler position.
   first: Spacing,
@@ -42,21 +48,40 @@ data Trial {
 // Returns the policy, and the measure that it's to be run in.
 pub fn choose_policy(start: Run, stagger: Stagger, periods: Int) -> (Policy, Measure) {
   horizon = periods + min(stagger.look_ahead, Int.max_value() - periods)
-  even = run_trial(start, :even, stagger, horizon, none)
-  if even.is_apart() or stagger.tries == 0 { return (:even, start.site.measure) }
+  best = best_trial(start, stagger, horizon)
+  (best.policy, best.measure)
+}
 
-  measure = Measure.common(start.site.rates, start.site.fits)
-    else return (search(start, even, stagger, horizon).policy, start.site.measure)
+fn best_trial(start: Run, stagger: Stagger, horizon: Int) -> Trial {
+  sample = start.state.lives.size + sampled_purchases
+  most_dates = max(horizon, sample)
+  even = run_trial(start, :even, stagger, horizon, none, most_dates)
+  if even.first.expiries.size <= most_dates { return improve_on(even, start, stagger) }
+
+  // There are more dates than periods, so some fall together, and long trials would be slow. If the
+  // first few generations can't be kept apart either, looking further won't widen the gap.
+  sample_end = even.first.expiries[sample].period
+  best = improve_on(run_trial(start, :even, stagger, sample_end, none), start, stagger)
+  if best.first.gaps[0] == 0 { return best }
+
+  // A stagger can have fewer dates, by using life that even wear leaves unused.
+  improve_on(run_trial(start, :even, stagger, horizon, none), start, stagger)
+}
+
+fn improve_on(even: Trial, start: Run, stagger: Stagger) -> Trial {
+  if (even.first.is_apart() and even.second.is_apart()) or stagger.tries == 0 { return even }
+  measure =
+    Measure.common(start.site.rates, start.site.fits) else return search(even, start, stagger)
 
   // Even wear goes by the caller's numbers, so in this measure it may be another plan.
   converted = Run { ..start, site: Site { ..start.site, measure } }
-  best = search(converted, run_trial(converted, :even, stagger, horizon, none), stagger, horizon)
-  if best.score() > even.score() { (best.policy, measure) } else { (:even, start.site.measure) }
+  best = search(run_trial(converted, :even, stagger, even.horizon, none), converted, stagger)
+  if best.score() > even.score() { best } else { even }
 }
 
 // Returns the best trial that it finds, which may be the even one.
-fn search(start: Run, even: Trial, stagger: Stagger, horizon: Int) -> Trial {
-  (site, state) = (start.site, start.state)
+fn search(even: Trial, start: Run, stagger: Stagger) -> Trial {
+  (site, state, horizon) = (start.site, start.state, even.horizon)
   lives = site.measure.lives(state.lives)
 
   // The seed is fixed, so that the same request always gets the same plan.
@@ -69,7 +94,9 @@ fn search(start: Run, even: Trial, stagger: Stagger, horizon: Int) -> Trial {
   orders = if stagger.first is :step_downs { likely_orders(site, state) } else { [] }
   tries = stagger.tries else default_tries(site)
   for attempt in 0..tries {
-    if best.is_apart() { break }
+    // The second dates can't be kept apart if the new units alone have more than one a period.
+    is_crowded = best.second.expiries.size - lives.size > horizon
+    if best.first.is_apart() and (best.second.is_apart() or is_crowded) { break }
 
     // These come after the staircases, which may reach the gap without using any unit up so early.
     if orders.get(attempt - steps.size) is some(priorities) {
@@ -119,8 +146,6 @@ fn default_tries(site: Site) -> Int {
   (100_000 / max(pairs, 1)).clamp(200, 2000)
 }
 
-fn Trial.is_apart(self) -> Bool { @first.is_apart() and @second.is_apart() }
-
 // A greater score is better.
 fn Trial.score(self) -> (List<Int>, List<Int>) { (@first.gaps, @second.gaps) }
 
@@ -131,16 +156,25 @@ fn Trial.is_no_worse(self, other: Trial) -> Bool {
   not @first.is_apart() or @second.gaps >= other.second.gaps
 }
 
-// Stops early if the trial falls behind `rival`, since more dates can only lower its score.
+// Stops early if the trial falls behind `rival`, since more dates can only lower its score, or if
+// it has more than `most_dates` of the first kind.
 fn run_trial(
   start: Run,
   take policy: Policy,
   stagger: Stagger,
   horizon: Int,
   rival: read Trial?,
+  most_dates: Int = Int.max_value(),
 ) -> Trial {
   no_dates = Spacing { expiries: [], gaps: [stagger.gap] }
-  var trial = Trial { policy, first: no_dates, second: no_dates }
+  var trial = Trial {
+    policy,
+    measure: start.site.measure,
+    horizon,
+    first: no_dates,
+    second: no_dates,
+  }
+
   var run = Run { ..start, policy }, origins = List.filled_by(start.state.lives.size, unit => unit)
   for done in 0..horizon {
     for worn in run.buyer.take_due(run.state.lives) {
@@ -172,6 +206,7 @@ fn run_trial(
     }
 
     if rival is some(other) and not trial.is_no_worse(other) { break }
+    if trial.first.expiries.size > most_dates { break }
   }
 
   trial

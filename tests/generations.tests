@@ -1,7 +1,9 @@
 // A stagger spaces the units that it buys, too.
 
 import rotation { Buying, DateKind, Goal, Request, Stagger, plan }
-import ./helpers { car, car_with_buying, duty_and_standbys, layouts, priced, readme_car }
+import ./helpers {
+  car, car_with_buying, daily, duty_and_standbys, layouts, position, priced, readme_car, unit,
+}
 import ./model
 import ./sites { random_site, with_buying }
 
@@ -89,6 +91,19 @@ test "units that can never share a position are spaced, though they wear at diff
   goal = Goal.staggered(Stagger { gap: 8, look_ahead: 0, first: :step_downs })
   planned = plan(Request { ..request, goal })
   expect planned.step_downs.size >= 20 and planned.smallest_step_down_gap() is some(8..)
+}
+
+// Even wear puts these units aside with life left, and so buys more than one in a period.
+test "short-lived units reach a gap that's in reach, through every generation" {
+  (limits, rates) = each(([11, 11, 11, 11], [6, 1, 1, 1]), ([18, 18, 18, 18], [10, 3, 2, 1]))
+  units = List.filled_by(4, at => unit("u{at}", limits[at]))
+  positions = List.filled_by(4, at => position("p{at}", rates[at], "u{at}"))
+  request = priced(daily(units, positions, 4, 400), 1)
+  expect plan(request).step_downs.size > 400
+
+  planned =
+    plan(Request { ..request, goal: :staggered(Stagger { gap: 1, look_ahead: 0, tries: 30 }) })
+  expect planned.smallest_step_down_gap() == 1 and planned.first_shortage() is none
 }
 
 test "the largest amounts don't overflow, over many generations" {
