@@ -87,6 +87,35 @@ test "if just one of two positions can be filled that way, it's the harsher" {
   expect after_upkeep(units, positions, each(2, 9)) == "sa-b"
 }
 
+fn arriving(spare: Unit) -> Unit { Unit { ..spare, arrives: on("01-02") } }
+
+test "a unit that makes room for a spare goes to the harshest position that's empty" {
+  units = [
+    fitting("a", "p q", 100),
+    fitting("b", "p", 8),
+    fitting("c", "q r t", 100),
+    arriving(fitting("s", "r", 100)),
+  ]
+  positions = [
+    position("p", 8, "b"),
+    position("q", 5, "a"),
+    position("r", 5, "c"),
+    position("t", 0),
+  ]
+  periods = plan(Request { ..daily(units, positions, each(3, 4, 99), 6), rotate_every: 6 }).periods
+  expect layouts(periods) == "bac- acs- acs- acs- acs- acs-"
+  expect periods.map(period => period.swaps.size + period.removals.size) == [0, 3, 0, 0, 0, 0]
+  expect periods[5].wear == [45, 8, 30, 25]
+}
+
+test "a unit makes room for a spare only if the service has the swaps for both" {
+  units = [unit("a", 100), unit("b", 5), arriving(fitting("s", "p", 100))]
+  positions = [position("p", 5, "a"), position("q", 5, "b")]
+  (swaps, expected) = each((2, "ab sa sa"), (1, "ab a- a-"))
+  planned = plan(Request { ..daily(units, positions, swaps, 3), rotate_every: 6 })
+  expect layouts(planned.periods) == expected
+}
+
 test "the freshest spares go in, and the freshest of those to the harshest position" {
   units = [unit("s", 50), unit("t", 70), unit("u", 60)]
   expect after_upkeep(units, [position("p", 1), position("q", 5)], 9) == "ut"
