@@ -248,6 +248,60 @@ test "working units only stay or move up, unless no such layout is as full as an
   }
 }
 
+// A site whose spares arrive on its second day, and each fit one position. So working units often
+// have to make room for them.
+fn cramped_site(seed: u64, most_positions: Int) -> Request {
+  var rng = random.new(seed), units = List<Unit>(), positions = List<Position>()
+  names = List.filled_by(rng.between(4, most_positions), at => "p{at}")
+  rates = names.map(_ => rng.between(1, 4))
+  for at, name in names {
+    positions.push(position(name, rates[at]))
+    if rng.below(5) < 2 { continue }
+
+    // These limits give the first rotation little reason to move anything.
+    fits = names.filter(other => other == name or rng.below(names.size) < 2)
+    units.push(unit("u{at}", 20 * rates[at], fits: :only(fits)))
+    positions[at].holds = "u{at}"
+    if rng.below(2) == 0 { units.push(fitting("s{at}", name)) }
+  }
+
+  request = put_off(daily(units, positions, rng.between(2, names.size), 3))
+  Request { ..request, rotate_every: 3 }
+}
+
+test "no unit is put into a position while a harsher one where it could serve is left empty" {
+  seed = u64(each(0..1500))
+  services = model.services(cramped_site(seed, 12))[1..] + upkeeps(random_site(seed, 6), seed)
+  for (now, layout) in services {
+    for used in now.units {
+      place = now.positions[layout.find(used.name) else continue]
+      if place.holds == used.name { continue }
+      for at, other in now.positions {
+        if layout[at] is none and can_serve(now, used, other) { expect other.rate <= place.rate }
+      }
+    }
+  }
+}
+
+fn moved_across_or_down(now: Request, layout: [Text?]) -> List<Position> {
+  working(now).filter(home => {
+    place = now.positions[layout.find(home.holds) else return true]
+    place != home and place.rate <= home.rate
+  })
+}
+
+test "each unit that's moved across or down has to be, to fill as many positions" {
+  for (now, layout) in model.services(cramped_site(u64(each(0..1500)), 8))[1..] {
+    moved = moved_across_or_down(now, layout)
+    if moved.is_empty() { continue }
+    for other in model.legal_layouts(now) {
+      if model.filled(other) < model.filled(layout) { continue }
+      instead = moved_across_or_down(now, other)
+      if instead.all(home => moved.has(home)) { expect instead == moved }
+    }
+  }
+}
+
 // The sum of life times rate, which even wear makes as great as it can.
 fn score(now: Request, layout: [Text?]) -> Int {
   now.units.sum(used => {
