@@ -1,12 +1,5 @@
 # Notes
 
-## Open questions
-- Between rotations, should a position wait empty rather than have a working unit moved for it? You
-  asked that a unit only move up, to a position that no spare can fill. But if the spare doesn't fit
-  the empty position, it may take a move across or down to make room for it, and rules 4 and 13 say
-  that the position is filled. For now those rules win, at just the services where they clash.
-  Otherwise the position would be empty until the next rotation, and both would need an exception.
-
 ## Rules that must always hold
 1. A unit is never in two positions at once, or in a position that it doesn't fit.
 2. No service asks for more swaps than I allowed.
@@ -34,6 +27,10 @@
 15. With rotations 1 apart, every service is a rotation, and the setting costs no time.
 16. If I buy at step-downs, and the budget covers some unit's price, a stagger puts step-downs first,
     and gives the same plan whichever dates I chose.
+17. Between rotations, a working unit is moved across or down just where that's the only way to fill
+    a position, as rules 4 and 13 ask.
+18. Between rotations, no unit is put into a position while a harsher one where it could serve is
+    left empty.
 
 ## Other rules
 - Between rotations, the unit that moves up is taken from the gentlest position if that will be left

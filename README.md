@@ -132,6 +132,7 @@ A service in between has no work if each position holds a unit that can serve th
   duty.
 - **No position is left empty that the service's swaps could fill.** So if the only way to fill one
   is to move a working unit to make room for a spare, it's moved, even across or down.
+- No unit is put into a position while a harsher one where it could serve is left empty.
 
 Wear, dates, gaps and lead times still go by periods. A stagger allows for the rotations, in its
 look-ahead too. It has fewer chances to act, so look at the gap that it reaches: 60 units that reach
@@ -288,8 +289,8 @@ these rules is returned, since `plan` would panic instead:
   with every layout of small sites.
 - What a service between rotations does when it has work: that no working unit is changed for a
   spare, which ones move, and which spares go where. This is compared with every layout of small
-  sites. But if a unit has to move across or down to make room for a spare, only a few fixed cases
-  test where it goes, and a harsher position may be left empty than need be (see REVIEWS.md).
+  sites, and so is the need for each move across or down. That no unit is put in while a harsher
+  position where it could serve stays empty is tested on random sites of up to 12 positions.
 - That a plan with few swaps comes to fill as many positions as one with any number could, and with
   two rates the harshest ones too. This is tested on sites where nothing wears out, and every
   service is a rotation.

@@ -81,7 +81,8 @@ pub fn find_prices(take service: Service) -> Prices {
   Prices { reward, rents }
 }
 
-fn fill_most(edit service: Service) {
+// Fills as many positions as `fill`, though not always the harshest.
+pub fn fill_most(edit service: Service) {
   fit_spares(edit service)
   for _ in 0..service.layout.count(held => held is none) {
     chain = cheapest_addition(service, service.swaps_left) else return

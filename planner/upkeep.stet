@@ -5,7 +5,7 @@
 // it fills, so it never changes a working unit for a spare.
 
 import ./exchange { exchange }
-import ./fill { fill, fill_sparingly }
+import ./fill { fill, fill_most, fill_sparingly }
 import ./service { Placement, Service }
 import ./site { Layout, Site }
 
@@ -20,10 +20,7 @@ pub fn keep_up(edit service: Service) {
 
   // No position is left empty that the swaps could fill, even if a unit has to move across or down.
   if fuller_than(layout, service) is some(fuller) {
-    for position, held in fuller {
-      if held is some(unit) { narrowed.fits[unit][position] = true }
-    }
-
+    narrowed = freed_to_match(fuller, narrowed, service)
     layout = layout_on(narrowed, service)
   }
 
@@ -59,6 +56,28 @@ fn upward_only(service: Service) -> Site {
   }
 
   narrowed
+}
+
+// Returns the site with just enough units freed to fill as many positions as `fuller` does. A freed
+// unit may go wherever it fits, since others that move up can leave it a harsher position.
+fn freed_to_match(fuller: Layout, narrowed: Site, service: Service) -> Site {
+  var freed = copy narrowed, moved = List<Int>()
+  for position, held in fuller {
+    if held is some(unit) and not narrowed.fits[unit][position] {
+      freed.fits[unit] = service.site.fits[unit]
+      moved.push(unit)
+    }
+  }
+
+  // Some of them may only have been moved because that takes fewer swaps than moving others up.
+  for unit in moved {
+    freed.fits[unit] = narrowed.fits[unit]
+    var attempt = service.begun_on(freed)
+    fill_most(edit attempt)
+    if shortages(attempt.layout) > shortages(fuller) { freed.fits[unit] = service.site.fits[unit] }
+  }
+
+  freed
 }
 
 // Whether a layout moves a working unit to a position, and gives a gentler one a spare that could
