@@ -164,7 +164,7 @@ for due in budgeted.passed_over { Console.print("There's no money for {due.unit}
 |-|-|
 | `lead_time` | The periods from an order to its arrival, or 0 if it's left out. |
 | `budget` | The most to spend over the whole plan. There's no limit if it's left out. |
-| `due` | A unit falls due on its step-down date, unless this is `:replacements`. |
+| `due` | A unit falls due on its step-down date, unless this is `:replacements`. Don't choose that [if you have a standby](#if-you-have-a-standby). |
 
 When a priced unit falls due, one new unit is bought for it, with the same limit, fit and price.
 It's named "new 1", "new 2" and so on, skipping your names, and falls due in its turn. The old one
@@ -219,13 +219,19 @@ price.
 
 **Choose `Stagger { gap, first: :step_downs }`, and read `smallest_step_down_gap()`,** unless a unit
 that's only fit to stand by is worth having to you. Then keep the default, and read
-`smallest_gap()`.
+`smallest_gap()`. But buying at step-downs puts those first in any case.
 
 A pump that's too worn for duty can last for years in a lightly worn standby, so its replacement
 date says little about when duty goes uncovered. Take three new 20,000-hour pumps, with one on duty
 at 500 hours a month and two standbys at 2, and ask for a gap of 3. By default `smallest_gap()` is
 12, but they step down after 110, 116 and 117 months. With step-downs first, they do so at least 3
 months apart, and you can ask for as many as 39.
+
+**Buy at step-downs, which is the default, and not with `due: :replacements`.** A pump that's only
+fit to stand by may be decades from its replacement date, so nothing is bought while duty stands
+empty, even with no budget. Price the three pumps above, and plan them for even wear from
+2027-01-01. Buying at replacement dates, duty is empty from 2036-10-01, and nothing is bought until
+2058-03-01. Buying at step-downs, no position is ever empty.
 
 With step-downs first, the search also tries running the units in turn, in three orders: least life
 first, those in the harshest positions first, and as you listed them. It doesn't try every order,

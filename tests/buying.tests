@@ -1,5 +1,7 @@
-import rotation { Buying, Plan, Request, Unit, plan }
-import ./helpers { car_with_buying, daily, dates, layouts, on, position, priced, unit }
+import rotation { Buying, Plan, Request, Stagger, Unit, plan }
+import ./helpers {
+  car_with_buying, daily, dates, duty_and_standbys, layouts, on, position, priced, unit,
+}
 
 // Writes each purchase as in "new 1, a, 01-02, 01-03".
 fn bought(planned: Plan) -> List<Text> {
@@ -153,4 +155,12 @@ test "planning again with an order outstanding doesn't buy it twice" {
   second = plan(again)
   expect placed + second.purchases == first.purchases
   expect second.periods == first.periods[done..]
+}
+
+test "with standbys, buying at replacement dates leaves duty empty, and at step-downs it doesn't" {
+  pumps = Request { ..duty_and_standbys(400, Stagger { gap: 1 }), goal: :even }
+  late = plan(priced(pumps, 100, Buying { due: :replacements }))
+  expect "{try late.first_shortage()}" == "2036-10-01" and late.periods[117].shortages == ["duty"]
+  expect "{late.purchases[0].ordered}" == "2058-03-01"
+  expect plan(priced(pumps, 100, Buying { due: :step_downs })).first_shortage() is none
 }
