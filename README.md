@@ -90,8 +90,8 @@ length.
 
 A gap may be out of reach, so look at the one that the plan gives. Staggering spaces the dates that
 you put `first`, which are `:replacements` unless you choose `:step_downs`, and then the others as
-far as that allows. [Buying](#buying) at step-downs puts those first for you. It looks 1,000 periods
-past the plan's end, which means that a short plan already works toward the gap.
+far as that allows. [Buying](#buying) at step-downs puts those first for you. A stagger looks 1,000
+periods past the plan's end, which means that a short plan already works toward the gap.
 
 Units that share no wearing position may be in different measures, such as tires in kilometers and
 filters in quarters, and a stagger spaces them as well in any. There are two limits, both **when
@@ -199,10 +199,9 @@ apart, on average, than the site uses them up, which for this car is every 5 per
 share no positions are harder to keep apart, and may fall short of a gap that's possible.
 
 With buying, a staggered car takes under a second if its gap is easy to reach, and up to about 10
-seconds if it isn't. 60 units take up to a minute, however short their lives. Longer-lived ones can
-take two if nearly every position has a rate of its own, and a swap at every service. The site no
-longer runs down, so a trial may run for the whole `look_ahead`: don't use a huge one to mean
-"forever".
+seconds if it isn't. 60 units take up to a minute, however short their lives. Those that last 50
+periods or more can take two, if nearly all of them are moved at every service. The site no longer
+runs down, so a trial may run for the whole `look_ahead`: don't use a huge one to mean "forever".
 
 ### Planning again with an order outstanding
 
@@ -307,6 +306,8 @@ these rules is returned, since `plan` would panic instead:
 - That the dates which you put first are never closer, up to the gap that you asked for, than in an
   even plan that runs until the last of them. With buying, that's over the plan and its look-ahead
   together, against an even plan with the same buying. The even plan has the same rotations.
+- How long a plan takes. test/large.stet times large sites, and slow/lifetimes.stet, which is run by
+  hand, times 60 units with buying and lives of up to 60 periods.
 - That a stagger reaches the same gap in any measures. Random sites with a swap for each position
   are planned in three, and fewer swaps have a few fixed cases.
 - That buying at step-downs puts those first, and gives the same plan whichever dates you chose.

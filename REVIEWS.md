@@ -1,5 +1,8 @@
 # Reviews
 
+Bugs 1 to 4 below have been fixed. README.md now warns of buying at replacement dates with standbys,
+and of even wear favoring larger numbers. The owner has kept the behavior in the other questions.
+
 ## 2027-01-08, at 7ebc41a
 
 I called the package from a program of my own, and found two bugs. I tried:

@@ -39,8 +39,8 @@ data Trial {
   measure: Measure,
   // The number of periods that it's judged over.
   horizon: Int,
-  // The kind of date that the caller put first, and then the other. Units can step down together
-  // and still wear out far apart, if they then queue for a much gentler position.
+  // The kind of date that comes first, and then the other. Units can step down together and still
+  // wear out far apart, if they then queue for a much gentler position.
   first: Spacing,
   second: Spacing,
 }
