@@ -24,4 +24,13 @@ test "a unit fits only the positions that it lists" {
   expect not unit("a", :only([])).fits_in(position("p"))
 }
 
-expect "{Problem.held_twice("a")}" == `two positions hold "a"`
+test "a refusal says what's wrong, and names the unit or the position at fault" {
+  expect "{Problem.duplicate_unit("a")}" == `two units are named "a"`
+  expect "{Problem.duplicate_position("p")}" == `two positions are named "p"`
+  expect "{Problem.unknown_unit("a")}" == `a position holds "a", but no unit has that name`
+  expect "{Problem.unknown_position("p")}" == `a unit fits "p", but no position has that name`
+  expect "{Problem.held_twice("a")}" == `two positions hold "a"`
+  expect "{Problem.held_before_arrival("a")}"
+    == `a position holds "a", which arrives after the start`
+  expect "{Problem.ends_too_late}" == "the plan or its lead time would end after the year 9999"
+}

@@ -1,6 +1,6 @@
 import rotation { Buying, Plan, Request, Stagger, Unit, plan }
 import ./helpers {
-  car_with_buying, daily, dates, duty_and_standbys, layouts, on, position, priced, unit,
+  car_with_buying, daily, dates, duty_and_standbys, layouts, on, position, priced, readme_car, unit,
 }
 
 // Writes each purchase as in "new 1, a, 01-02, 01-03".
@@ -155,6 +155,49 @@ test "planning again with an order outstanding doesn't buy it twice" {
   second = plan(again)
   expect placed + second.purchases == first.purchases
   expect second.periods == first.periods[done..]
+}
+
+// Three months from January 31. The unit a lasts for two of them, and its new one takes two to
+// come.
+fn from_a_months_end() -> Request {
+  request = daily([unit("a", 8)], [position("p", 4, "a")], 1, 3)
+  priced(Request { ..request, start: on("01-31"), interval: :months(1) }, 100, Buying {
+    lead_time: 2,
+  })
+}
+
+// The same site a month later, with "new 1" on order and this price left on a.
+fn from_february(price: Int?) -> Request {
+  on_order = Unit { name: "new 1", limit: 8, price: 100, arrives: on("03-31") }
+  units: List<Unit> = [Unit { name: "a", limit: 8, wear: 4, price }, on_order]
+  Request { ..from_a_months_end(), start: on("02-28"), units }
+}
+
+// README.md gives this as a limit.
+test "planning again from a short month's end makes an order miss its service" {
+  first = plan(from_a_months_end())
+  expect bought(first) == ["new 1, a, 01-31, 03-31"] and first.first_shortage() is none
+
+  second = plan(from_february(price: none))
+  expect second.purchases == [] and layouts(second.periods) == "a - new 1"
+  expect second.first_shortage() == on("03-28") and second.periods[2].start == on("04-28")
+}
+
+test "planning again buys a second unit for one that keeps its price" {
+  planned = plan(from_february(price: 100))
+  expect bought(planned) == ["new 2, a, 02-28, 04-28"] and planned.total_cost == 100
+}
+
+test "nothing is ordered for a unit that falls due after the plan's end" {
+  request = priced(readme_car(:even, 24), 150, Buying { lead_time: 6 })
+  expect plan(Request { ..request, periods: 23 }).purchases == []
+
+  planned = plan(request)
+  expect planned.purchases.map(order => order.for_unit) == ["A", "B", "C", "D"]
+  expect planned.purchases.all(
+    order => "{order.ordered} {order.arrives}" == "2031-08-01 2033-02-01"
+  )
+  expect planned.total_cost == 600
 }
 
 test "with standbys, buying at replacement dates leaves duty empty, and at step-downs it doesn't" {

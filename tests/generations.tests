@@ -2,7 +2,8 @@
 
 import rotation { Buying, DateKind, Goal, Request, Stagger, plan }
 import ./helpers {
-  car, car_with_buying, daily, duty_and_standbys, layouts, position, priced, readme_car, unit,
+  car, car_with_buying, daily, duty_and_standbys, layouts, periods_before, position, priced,
+  readme_car, unit,
 }
 import ./model
 import ./sites { random_site, with_buying }
@@ -36,6 +37,14 @@ test "tires that are bought at step-downs are bought one at a time, even with re
   expect Set.of(planned.purchases.map(order => "{order.ordered}")).size == planned.purchases.size
   expect planned.first_shortage() is none
   expect planned == plan(priced(car_with_shorter_lives(gap, :step_downs), 150))
+}
+
+test "tires that are bought at step-downs get these exact dates for a gap of 4" {
+  planned = plan(priced(car_with_shorter_lives(4, :replacements), 150))
+  expect periods_before(planned, planned.step_downs)
+    == "A 12, B 16, C 20, D 24, E 29, new 1 33, new 2 37"
+  expect periods_before(planned, planned.replacements)
+    == "A 13, B 16, C 20, D 24, E 29, new 1 33, new 2 37"
 }
 
 test "replacements stay first if no tire has a price" {

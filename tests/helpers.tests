@@ -37,6 +37,15 @@ pub fn dates(listed: [Replacement]) -> Text {
   listed.map(due => "{due.unit} {due.date}").join(", ")
 }
 
+// Writes the same with the number of periods before each date, as in "b 1, a 3".
+pub fn periods_before(planned: Plan, listed: [Replacement]) -> Text {
+  listed
+    .map(milestone => {
+      "{milestone.unit} {planned.periods.count(period => period.end <= milestone.date)}"
+    })
+    .join(", ")
+}
+
 // Returns the request with buying on, and this price for each unit.
 pub fn priced(take request: Request, price: Int, buying: Buying = Buying {}) -> Request {
   for edit each_unit in request.units { each_unit.price = price }

@@ -3,7 +3,7 @@
 import random
 import rotation { DateKind, Request, Stagger, plan }
 import ./flow
-import ./helpers { daily, gap_within, position, priced, readme_car, unit }
+import ./helpers { daily, gap_within, periods_before, position, priced, readme_car, unit }
 import ./model
 
 // README.md's car, with five filters for four positions of their own. A filter lasts 40 periods.
@@ -24,6 +24,13 @@ fn car_with_filters(filter_rate: Int) -> Request {
 test "tires and filters are spaced apart, whatever the filters' wear is measured in" {
   planned = plan(car_with_filters(each(1, 1000, 1_000_000, 1_000_000_000)))
   expect planned.replacements.size == 10 and planned.smallest_gap() is some(2..)
+}
+
+test "tires in kilometers and filters in quarters get these exact dates for a gap of 2" {
+  planned = plan(car_with_filters(1))
+  expect periods_before(planned, planned.replacements[..5]) == "A 18, B 21, C 23, D 26, E 28"
+  expect periods_before(planned, planned.replacements[5..])
+    == "filter 0 42, filter 1 45, filter 2 48, filter 3 52, filter 4 55"
 }
 
 // Adds new units that fit only these new positions. Any beyond the positions are spares.

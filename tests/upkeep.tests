@@ -116,6 +116,16 @@ test "a unit makes room for a spare only if the service has the swaps for both" 
   expect layouts(planned.periods) == expected
 }
 
+test "with one swap, a unit only makes room for a spare at a rotation" {
+  units = [unit("a", 100), unit("b", 5), arriving(fitting("s", "p", 100))]
+  request = daily(units, [position("p", 5, "a"), position("q", 5, "b")], 1, 8)
+  seldom = plan(Request { ..request, rotate_every: 6 }).periods
+  expect layouts(seldom) == "ab a- a- a- a- a- s- sa" and seldom[7].wear == [35, 5, 10]
+
+  often = plan(request).periods
+  expect layouts(often) == "ab s- sa sa sa sa sa sa" and often[7].wear == [35, 5, 35]
+}
+
 test "the freshest spares go in, and the freshest of those to the harshest position" {
   units = [unit("s", 50), unit("t", 70), unit("u", 60)]
   expect after_upkeep(units, [position("p", 1), position("q", 5)], 9) == "ut"
@@ -310,16 +320,29 @@ fn score(now: Request, layout: [Text?]) -> Int {
   })
 }
 
-test "for even wear, no other choice of spares gives fresher ones harsher positions" {
+// Whether another choice of spares would serve the same rates, and give fresher ones harsher
+// positions.
+fn misses_a_fresher_spare(now: Request, layout: [Text?]) -> Bool {
+  model.legal_layouts(now).any(other => {
+    model.filled_rates(now, other) == model.filled_rates(now, layout)
+      and working(now).all(home => other.find(home.holds) == layout.find(home.holds))
+      and score(now, other) > score(now, layout)
+  })
+}
+
+// This holds for these seeds, but not for every site with one swap, as seed 1973 shows below.
+test "between rotations, even wear chooses the freshest spares on these sites" {
   request = Request { ..disrupted_site(u64(each(0..600))), rotate_every: 3 }
   for (now, layout) in model.services(request)[1..] {
-    for other in model.legal_layouts(now) {
-      if model.filled_rates(now, other) == model.filled_rates(now, layout)
-          and working(now).all(home => other.find(home.holds) == layout.find(home.holds)) {
-        expect score(now, layout) >= score(now, other)
-      }
-    }
+    expect not misses_a_fresher_spare(now, layout)
   }
+}
+
+// README.md gives this as a limit. The fresher spare fits another empty position of the same rate.
+test "between rotations with one swap, even wear can miss a fresher spare" {
+  request = Request { ..disrupted_site(1973), rotate_every: 3 }
+  expect request.swaps_per_service == 1
+  expect model.services(request)[1..].any(((now, layout)) => misses_a_fresher_spare(now, layout))
 }
 
 test "on larger sites, all is filled that can be, and no working unit is taken out of use" {
