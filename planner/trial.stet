@@ -20,11 +20,12 @@ pub data Spacing {
   gaps: List<Int>,
 }
 
+// What the trials of one search have in common. Each is judged over `horizon` periods.
+pub data Course { start: Run, stagger: Stagger, horizon: Int }
+
 pub data Trial {
   policy: Policy,
   measure: Measure,
-  // The number of periods that it's judged over.
-  horizon: Int,
   // The kind of date that comes first, and then the other. Units can step down together and still
   // wear out far apart, if they then queue for a much gentler position.
   first: Spacing,
@@ -43,25 +44,17 @@ pub fn Trial.is_no_worse(self, other: Trial) -> Bool {
 
 // Stops early if the trial falls behind `rival`, since more dates can only lower its score, or if
 // it has more than `most_dates` of the first kind.
-pub fn run_trial(
-  start: Run,
+pub fn Course.run(
+  self,
   take policy: Policy,
-  stagger: Stagger,
-  horizon: Int,
-  rival: read Trial?,
+  rival: read Trial? = none,
   most_dates: Int = Int.max_value(),
 ) -> Trial {
+  (start, stagger) = (@start, @stagger)
   no_dates = Spacing { expiries: [], gaps: [stagger.gap] }
-  var trial = Trial {
-    policy,
-    measure: start.site.measure,
-    horizon,
-    first: no_dates,
-    second: no_dates,
-  }
-
+  var trial = Trial { policy, measure: start.site.measure, first: no_dates, second: no_dates }
   var run = Run { ..start, policy }, origins = List.filled_by(start.state.lives.size, unit => unit)
-  for done in 0..horizon {
+  for done in 0..@horizon {
     for worn in run.buyer.take_due(run.state.lives) {
       _ = run.renew(worn)
       origins.push(origins[worn])
