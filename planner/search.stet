@@ -6,9 +6,8 @@
 //    reach the gap without using any unit up so early.
 // 3. Random variations, each on the biases that have done best lately.
 
-import random { Rng }
 import ./biases { Biases }
-import ./proposals { bias_per_period, nudged, staircase, staircase_steps, vary }
+import ./proposals { Proposer }
 import ./site { Site }
 import ./trial { Course, Trial }
 import ./turns { likely_orders }
@@ -19,6 +18,7 @@ const patience = 250
 type Search {
   course: read Course,
   even: read Trial,
+  proposer: Proposer,
   tries: Int,
   tries_made: Int = 0,
   best: Trial,
@@ -35,6 +35,7 @@ pub fn best_trial(course: Course, even: Trial) -> Trial {
   var search = Search {
     course,
     even,
+    proposer: Proposer.new(course, even.first),
     tries: course.stagger.tries else default_tries(course.start.site),
     best: even,
     current: even,
@@ -63,16 +64,10 @@ fn Search.is_over(self) -> Bool {
   @tries_made >= @tries or (@best.first.is_apart() and (@best.second.is_apart() or is_crowded))
 }
 
-fn Search.gap_in_sight(self) -> Int {
-  min(@course.stagger.gap, @even.first.expiries.last()?.period else 0)
-}
-
 fn Search.try_staircases(edit self) {
-  site = @course.start.site
-  lives = site.measure.lives(@course.start.state.lives)
-  for step in staircase_steps(site, lives, @gap_in_sight()) {
+  for step in @proposer.staircase_steps() {
     if @is_over() { return }
-    @try_biases(staircase(lives, step))
+    @try_biases(@proposer.staircase(step))
   }
 }
 
@@ -84,12 +79,10 @@ fn Search.try_turns(edit self) {
 }
 
 fn Search.try_variations(edit self) {
-  // The seed is fixed, so that the same request always gets the same plan.
-  var rng = random.new(1)
   for _ in @tries_made..@tries {
     if @is_over() { return }
     if @is_at_dead_end() { @begin_again() }
-    @try_biases(@next_variation(edit rng))
+    @try_biases(@next_variation())
   }
 }
 
@@ -107,22 +100,14 @@ fn Search.begin_again(edit self) {
 // A variation moves a unit with all its later generations, and a nudge moves it alone. So with
 // buying, the first quarter of the tries settles the overall spacing. The rest are nudges, which
 // need the larger share because each mends only a few of the gaps that are left.
-fn Search.next_variation(self, edit rng: Rng) -> Biases {
-  (site, gap) = (@course.start.site, @course.stagger.gap)
+fn Search.next_variation(edit self) -> Biases {
   may_buy = @course.start.buyer.may_buy()
   narrow = if @current.first.is_apart() { @current.second } else { @current.first }
   if may_buy and @tries_made > @tries / 4 {
-    return nudged(site, @current_biases, narrow, gap, edit rng)
-  }
-
-  varied = vary(site, @current_biases.by_unit, narrow, gap, edit rng)
-  clearance = if may_buy and rng.below(2) == 0 {
-    bias_per_period(site) * @gap_in_sight() * rng.below(200) / 100
+    @proposer.nudged(@current_biases, narrow)
   } else {
-    i128(@current_biases.clearance)
+    @proposer.varied(@current_biases, narrow, may_buy)
   }
-
-  Biases.new(varied, clearance)
 }
 
 fn Search.try_biases(edit self, take biases: Biases) {
