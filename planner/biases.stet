@@ -5,7 +5,7 @@
 
 import ../inputs { max_wear }
 
-// This is far more than any life, and keeps the sums of priorities times rates within an i128.
+// This is far more than any life, and keeps the sums of priorities times weights within an i128.
 const max_bias = 100 * max_wear
 
 pub type Biases {

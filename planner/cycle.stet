@@ -29,7 +29,7 @@ pub fn find_cycle(service: Service) -> List<Placement>? {
 fn extend_paths(edit paths: [Path], service: Service, best_spares: [Int?]) -> Int? {
   store = service.store()
   var changed: Int? = none
-  for taker in service.site.measure.harshest_first {
+  for taker in service.measure.heaviest_first {
     for giver in 0..=store {
       unit = if giver == store { best_spares[taker] } else { service.layout[giver] }
       if giver == store and unit is none { continue }

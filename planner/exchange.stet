@@ -45,14 +45,14 @@ fn Move.placements(self) -> List<Placement> {
 
 // Nearly all of a large site's time goes here, so most moves are ruled out by their gain alone.
 fn best_move(service: Service) -> Move? {
-  rates = service.site.measure.rates
+  weights = service.measure.weights
   priorities = service.layout.map(held => service.priority(held))
   best_spares = service.best_spares()
   var best = Best {}
   for position, priority in priorities {
-    rate = rates[position]
+    weight = weights[position]
     for other in 0..position {
-      gain = i128(priorities[other] - priority) * (rate - rates[other])
+      gain = i128(priorities[other] - priority) * (weight - weights[other])
       if gain >= best.least_gain { best.offer(trading(service, position, other, gain)) }
     }
 
@@ -67,9 +67,10 @@ fn best_move(service: Service) -> Move? {
     }
 
     spare_gain = service.gain(position, spare)
-    for other, other_rate in rates {
-      gain = spare_gain + i128(priority - priorities[other]) * other_rate
-      if gain >= best.least_gain and (other_rate > rate or not service.can_serve(spare, other)) {
+    for other, other_weight in weights {
+      gain = spare_gain + i128(priority - priorities[other]) * other_weight
+      if gain >= best.least_gain
+          and (other_weight > weight or not service.can_serve(spare, other)) {
         best.offer(relaying(service, spare, position, other, gain))
       }
     }

@@ -1,6 +1,7 @@
 // A service refuses a bad move without a word, so these look at what the searches propose.
 
 import ./fill { fill }
+import ./measure { Measure }
 import ./site { Site, State }
 import ../tests/model
 import ../tests/sites { random_site }
@@ -8,7 +9,8 @@ import ../tests/sites { random_site }
 test "each move is legal, and has just the gain and the swaps that it says" {
   for (now, _) in model.services(random_site(u64(each(0..300)), 24)) {
     (plant, state) = (Site.new(now), State.new(now))
-    var service = Service.new(plant, state, state.lives)
+    measure = Measure.as_given(plant)
+    var service = Service.new(plant, state, state.lives, measure)
     fill(edit service)
     while best_move(service) is some(move) {
       (score, swaps_left) = service.standing()
@@ -30,7 +32,8 @@ test "each cycle is legal and raises the score, given the swaps for it" {
   request.swaps_per_service = request.positions.size
   for (now, _) in model.services(request) {
     (plant, state) = (Site.new(now), State.new(now))
-    var service = Service.new(plant, state, state.lives)
+    measure = Measure.as_given(plant)
+    var service = Service.new(plant, state, state.lives, measure)
     fill(edit service)
     while find_cycle(service) is some(placements) {
       (score, _) = service.standing()
@@ -43,7 +46,8 @@ test "each cycle is legal and raises the score, given the swaps for it" {
 test "no trade, spare or relay upward gains more for each swap than the move that's chosen" {
   for (now, _) in model.services(random_site(u64(each(0..150)), 8)) {
     (plant, state) = (Site.new(now), State.new(now))
-    var service = Service.new(plant, state, state.lives)
+    measure = Measure.as_given(plant)
+    var service = Service.new(plant, state, state.lives, measure)
     fill(edit service)
     var moves = List<Move?>()
     for position, held in service.layout {

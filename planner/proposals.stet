@@ -11,7 +11,7 @@ import ./trial { Course, Expiry, Spacing }
 
 pub type Proposer {
   lives: List<Int>,
-  // About how much bias moves a unit's date by one period, which is the mean rate.
+  // About how much bias moves a unit's date by one period, which is the mean weight.
   bias_per_period: i128,
   gap: Int,
   // The gap, or the periods until the even plan's last date if that's less. A caller may ask for a
@@ -22,10 +22,11 @@ pub type Proposer {
 
 // `even` is how even wear spaces the dates that come first.
 pub fn Proposer.new(course: Course, even: Spacing) -> Proposer {
-  measure = course.start.site.measure
+  measure = course.measure()
+  total_weight = measure.weights.sum(weight => i128(weight))
   Proposer {
     lives: measure.lives(course.start.state.lives),
-    bias_per_period: max(measure.rates.sum(rate => i128(rate)) / max(measure.rates.size, 1), 1),
+    bias_per_period: max(total_weight / max(measure.weights.size, 1), 1),
     gap: course.stagger.gap,
     gap_in_sight: min(course.stagger.gap, even.expiries.last()?.period else 0),
     // The seed is fixed, so that the same request always gets the same plan.

@@ -3,8 +3,8 @@
 import ../inputs { Count, Request }
 import ../rules
 import ./buyer { Buyer }
+import ./policy { Policy }
 import ./site { Site, State }
-import ./step { Policy }
 
 pub data Run { site: Site, state: State, policy: Policy, buyer: Buyer, lead_time: Count }
 
@@ -12,10 +12,11 @@ pub data Run { site: Site, state: State, policy: Policy, buyer: Buyer, lead_time
 pub fn Run.new(request: Request) -> Run {
   proved require rules.is_well_named(request.units, request.positions)
 
+  site = Site.new(request)
   Run {
-    site: Site.new(request),
+    site,
     state: State.new(request),
-    policy: :even,
+    policy: Policy.even(site),
     buyer: Buyer.new(request),
     lead_time: request.lead_time(),
   }
@@ -27,6 +28,6 @@ pub fn Run.renew(edit self, worn: Int) -> Count {
   arrival = max(@state.elapsed, @lead_time)
   @site.add_like(worn, arrival)
   @state.add(@site.limits[worn])
-  @policy.add_unit(worn, @site.measure.life(worn, @site.limits[worn] - @state.lives[worn]))
+  @policy.add_unit(worn, @site.limits[worn] - @state.lives[worn])
   arrival
 }

@@ -32,9 +32,7 @@ pub fn choose(request: Request, dates: [Date]) -> Schedule {
   var run = Run.new(request), stocked = copy request
   if request.goal is :staggered(stagger) {
     first = request.spaced_first(stagger.first)
-    (policy, measure) = choose_policy(run, Stagger { ..stagger, first }, request.periods)
-    run.policy = policy
-    run.site.measure = measure
+    run.policy = choose_policy(run, Stagger { ..stagger, first }, request.periods)
   }
 
   var layouts = List<List<Text?>>(), prices = List<Prices?>()
@@ -48,7 +46,7 @@ pub fn choose(request: Request, dates: [Date]) -> Schedule {
     proof names.allowed_is_legal(stocked, run.site, date, layouts, run.state, layout, named)
     proof names.staying_means_the_same(stocked, run.site, layouts, run.state)
     layouts.push(named)
-    prices.push(if layout.has(none) { next_prices(run.site, run.state) } else { none })
+    prices.push(if layout.has(none) { next_prices(run.site, run.state, run.policy) } else { none })
     run.state.advance(run.site, layout)
     buy(edit run, edit stocked, request, dates, layouts)
   }

@@ -7,6 +7,7 @@
 // 3. Random variations, each on the biases that have done best lately.
 
 import ./biases { Biases }
+import ./groups { Groups }
 import ./proposals { Proposer }
 import ./site { Site }
 import ./trial { Course, Trial }
@@ -17,6 +18,7 @@ const patience = 250
 
 type Search {
   course: read Course,
+  groups: read Groups,
   even: read Trial,
   proposer: Proposer,
   tries: Int,
@@ -31,9 +33,10 @@ type Search {
 }
 
 // Returns the best trial that it finds, which may be the even one.
-pub fn best_trial(course: Course, even: Trial) -> Trial {
+pub fn best_trial(course: Course, groups: Groups, even: Trial) -> Trial {
   var search = Search {
     course,
+    groups,
     even,
     proposer: Proposer.new(course, even.first),
     tries: course.stagger.tries else default_tries(course.start.site),
@@ -72,9 +75,10 @@ fn Search.try_staircases(edit self) {
 }
 
 fn Search.try_turns(edit self) {
-  for priorities in likely_orders(@course.start.site, @course.start.state) {
+  (site, state) = (@course.start.site, @course.start.state)
+  for order in likely_orders(site, state, @course.measure(), @groups.duties(site)) {
     if @is_over() { return }
-    @record(@course.run(:in_turn(priorities), @current))
+    @record(@course.run(:in_turn(order), @current))
   }
 }
 
@@ -88,7 +92,7 @@ fn Search.try_variations(edit self) {
 
 // It's units that share no positions that leave the search many dead ends.
 fn Search.is_at_dead_end(self) -> Bool {
-  @course.start.site.measure.duties.size > 1 and @tries_made - @last_gain > patience
+  @groups.all.size > 1 and @tries_made - @last_gain > patience
 }
 
 fn Search.begin_again(edit self) {

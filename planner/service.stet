@@ -2,6 +2,7 @@
 // position counts as one swap however often the planner changes its mind, or as none if it ends up
 // with the unit that it began with.
 
+import ./measure { Measure }
 import ./site { Layout, Site, State, has_no_unit_twice, swap_count }
 
 // Give `position` this unit, or leave it empty.
@@ -12,6 +13,7 @@ pub type Service {
   state: read State,
   // The higher a unit's priority, the more wear it should get.
   priorities: [Int],
+  pub readonly measure: read Measure,
   pub readonly layout: Layout,
   is_spare: List<Bool>,
   // The units that have arrived and aren't worn out, from the highest priority down.
@@ -22,7 +24,7 @@ pub type Service {
   claim @site.allows(@state, @layout)
 
 // Begins by taking out each unit that can't serve another period where it is.
-pub fn Service.new(site: Site, state: State, priorities: [Int]) -> Service {
+pub fn Service.new(site: Site, state: State, priorities: [Int], measure: Measure) -> Service {
   claim if site.can_all_stay(state) { result.layout == state.layout }
 
   var layout = copy state.layout, is_spare = List.filled(state.lives.size, true)
@@ -44,11 +46,13 @@ pub fn Service.new(site: Site, state: State, priorities: [Int]) -> Service {
   }
 
   ranked.sort_by(unit => -priorities[unit])
-  Service { site, state, priorities, layout, is_spare, ranked, swaps_left: site.allowance }
+  Service { site, state, priorities, measure, layout, is_spare, ranked, swaps_left: site.allowance }
 }
 
 // Begins the same service again, on a site that may have other fits.
-pub fn Service.begun_on(self, site: Site) -> Service { Service.new(site, @state, @priorities) }
+pub fn Service.begun_on(self, site: Site) -> Service {
+  Service.new(site, @state, @priorities, @measure)
+}
 
 // The unit must have arrived. This is the searches' inner loop, so `spares` asks that once instead.
 pub fn Service.can_serve(self, unit: Int, position: Int) -> Bool {
@@ -121,18 +125,16 @@ fn Service.swaps_for(self, position: Int, unit: Int?) -> Int {
 // The score, and then the swaps that are left. A greater standing is better.
 pub fn Service.standing(self) -> (i128, Int) {
   var score: i128 = 0
-  for position, held in @layout {
-    score += i128(@priority(held)) * @site.measure.rates[position]
-  }
+  for position, held in @layout { score += i128(@priority(held)) * @measure.weights[position] }
 
   (score, @swaps_left)
 }
 
-// How much the score rises if `position` gets `unit`. The score is the sum of priority times rate.
-// An empty position adds nothing to it, so it also rises if a unit moves to a harsher one that's
-// empty.
+// How much the score rises if `position` gets `unit`. The score is the sum of priority times
+// weight. An empty position adds nothing to it, so it also rises if a unit moves to a harsher one
+// that's empty.
 pub fn Service.gain(self, position: Int, unit: Int?) -> i128 {
-  i128(@priority(unit) - @priority(@layout[position])) * @site.measure.rates[position]
+  i128(@priority(unit) - @priority(@layout[position])) * @measure.weights[position]
 }
 
 pub fn Service.priority(self, held: Int?) -> Int {

@@ -24,7 +24,8 @@ fn after_trying(units: [Int?]) -> Layout {
   }
 
   (plant, state) = (Site.new(request), State.new(request))
-  var service = Service.new(plant, state, state.lives)
+  measure = Measure.as_given(plant)
+  var service = Service.new(plant, state, state.lives, measure)
   placements = List.filled_by(units.size, position => Placement { position, unit: units[position] })
   is_placed = service.try_place(placements)
   expect is_placed == (service.layout == units)

@@ -3,7 +3,6 @@
 import ../calendar
 import ../inputs { Count, Positive, Request, Wear }
 import ../rules
-import ./measure { Measure }
 
 // The unit in each position.
 pub type Layout = List<Int?>
@@ -23,7 +22,6 @@ pub data Site {
   arrivals: List<Count>,
   allowance: Count,
   rotate_every: Positive,
-  measure: Measure,
 }
 
 // What changes from one period to the next.
@@ -41,10 +39,9 @@ pub fn Site.new(request: Request) -> Site {
 
   rates: List<Wear> = request.positions.map(position => position.rate)
   fits = request.units.map(unit => request.positions.map(position => unit.fits_in(position)))
-  harshest_first = List.filled_by(rates.size, at => at).sorted_by(at => -rates[at])
   Site {
     rates,
-    harshest_first,
+    harshest_first: List.filled_by(rates.size, at => at).sorted_by(at => -rates[at]),
     fits,
     limits: request.units.map(unit => unit.limit),
     least_life: request.units.map(unit => unit.least_useful_life(request.positions)),
@@ -58,7 +55,6 @@ pub fn Site.new(request: Request) -> Site {
     ),
     allowance: request.swaps_per_service,
     rotate_every: request.rotate_every,
-    measure: Measure.as_given(rates, harshest_first),
   }
 }
 
@@ -82,7 +78,6 @@ pub fn Site.add_like(edit self, unit: Int, arrival: Count) {
   @least_life.push(@least_life[unit])
   @harshest_rate.push(@harshest_rate[unit])
   @arrivals.push(arrival)
-  @measure.add_like(unit)
 }
 
 // Adds a spare.

@@ -8,18 +8,18 @@
 // - Which measure to use. Groups of units that share no position are converted to a common one.
 
 import ../inputs { Stagger }
+import ./groups { Groups }
 import ./measure { Measure }
+import ./policy { Policy }
 import ./run { Run }
 import ./search { best_trial }
-import ./site { Site }
-import ./step { Policy }
 import ./trial { Course, Trial }
 
 // How many new units' dates a trial covers, besides the caller's, if they can't all be kept apart.
 const sampled_purchases = 200
 
-// Returns the policy, and the measure that it's to be run in.
-pub fn choose_policy(start: Run, stagger: Stagger, periods: Int) -> (Policy, Measure) {
+// `start` must be a new run, for even wear.
+pub fn choose_policy(start: Run, stagger: Stagger, periods: Int) -> Policy {
   horizon = periods + min(stagger.look_ahead, Int.max_value() - periods)
   course = Course { start, stagger, horizon }
   sample = start.state.lives.size + sampled_purchases
@@ -31,7 +31,7 @@ pub fn choose_policy(start: Run, stagger: Stagger, periods: Int) -> (Policy, Mea
     search_in_one_measure(course, even)
   }
 
-  (best.policy, best.measure)
+  best.policy
 }
 
 // With more dates than periods, some fall together, and long trials would be slow. If those up to
@@ -48,11 +48,11 @@ fn search_early_dates_first(course: Course, sample_end: Int) -> Trial {
 // Returns the best trial that's found, which may be `even`.
 fn search_in_one_measure(course: Course, even: Trial) -> Trial {
   if (even.first.is_apart() and even.second.is_apart()) or course.stagger.tries == 0 { return even }
-  site = course.start.site
-  measure = Measure.common(site.rates, site.fits) else return best_trial(course, even)
+  groups = Groups.new(course.start.site)
+  if groups.are_in_one_measure { return best_trial(course, groups, even) }
 
   // Even wear goes by the caller's numbers, so in this measure it may be another plan.
-  converted = Course { ..course, start: Run { ..course.start, site: Site { ..site, measure } } }
-  best = best_trial(converted, converted.run(:even))
+  converted = course.in_measure(Measure.common(course.start.site, groups))
+  best = best_trial(converted, groups, converted.run(:even))
   if best.score() > even.score() { best } else { even }
 }

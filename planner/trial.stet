@@ -5,8 +5,9 @@
 
 import ../inputs { DateKind, Stagger }
 import ./measure { Measure }
+import ./policy { Method, Policy }
 import ./run { Run }
-import ./step { Policy, next_layout }
+import ./step { next_layout }
 
 // A unit has too little life left once `period` periods have passed. `origin` is the caller's unit
 // that it descends from, or itself if it wasn't bought.
@@ -20,12 +21,19 @@ pub data Spacing {
   gaps: List<Int>,
 }
 
-// What the trials of one search have in common. Each is judged over `horizon` periods.
+// What the trials of one search have in common. Each is judged over `horizon` periods, and only
+// changes the method of the policy that the start has.
 pub data Course { start: Run, stagger: Stagger, horizon: Int }
+
+pub fn Course.measure(self) -> read Measure { @start.policy.measure }
+
+pub fn Course.in_measure(take self, take measure: Measure) -> Course {
+  @start.policy.measure = measure
+  self
+}
 
 pub data Trial {
   policy: Policy,
-  measure: Measure,
   // The kind of date that comes first, and then the other. Units can step down together and still
   // wear out far apart, if they then queue for a much gentler position.
   first: Spacing,
@@ -46,13 +54,14 @@ pub fn Trial.is_no_worse(self, other: Trial) -> Bool {
 // it has more than `most_dates` of the first kind.
 pub fn Course.run(
   self,
-  take policy: Policy,
+  take method: Method,
   rival: read Trial? = none,
   most_dates: Int = Int.max_value(),
 ) -> Trial {
   (start, stagger) = (@start, @stagger)
+  policy = Policy { method, measure: @measure() }
   no_dates = Spacing { expiries: [], gaps: [stagger.gap] }
-  var trial = Trial { policy, measure: start.site.measure, first: no_dates, second: no_dates }
+  var trial = Trial { policy, first: no_dates, second: no_dates }
   var run = Run { ..start, policy }, origins = List.filled_by(start.state.lives.size, unit => unit)
   for done in 0..@horizon {
     for worn in run.buyer.take_due(run.state.lives) {

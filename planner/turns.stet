@@ -4,16 +4,25 @@
 // Biases can't be relied on for this. `fill` gives that position to any unit that takes the fewest
 // swaps, and `exchange` may have too few left to put the right one there until a period later.
 
+import ./measure { Measure }
 import ./service { Placement, Service }
 import ./site { Site, State }
 
-// Returns the units' priorities, for each order that's worth trying. Units wear as they wait, so
+// The units serve in each of the `duties` from the highest priority down.
+pub data Turns { priorities: List<Int>, duties: List<Int> }
+
+// A new unit's turn comes last.
+pub fn Turns.add_unit(edit self) {
+  @priorities = @priorities.map(priority => priority + 1) + [1]
+}
+
+// Returns the turns for each order that's worth trying. Units wear as they wait, so
 // the one with the least life may have to go first, or the one that waits in the harshest position.
-pub fn likely_orders(site: Site, state: State) -> List<List<Int>> {
-  lives = site.measure.lives(state.lives)
+pub fn likely_orders(site: Site, state: State, measure: Measure, duties: [Int]) -> List<Turns> {
+  lives = measure.lives(state.lives)
   listed = List.filled_by(state.lives.size, unit => unit)
   shortest_first = listed.sorted_by(unit => lives[unit])
-  placed = site.measure.harshest_first.filter_map(position => state.layout[position])
+  placed = measure.heaviest_first.filter_map(position => state.layout[position])
   harshest_first = placed + shortest_first.filter(unit => not placed.has(unit))
   [shortest_first, harshest_first, listed].map(order => {
     var priorities = List.filled(order.size, 0)
@@ -21,13 +30,13 @@ pub fn likely_orders(site: Site, state: State) -> List<List<Int>> {
 
     // `hand_over` knows the first turn by its priority, so that mustn't go to scrap.
     present = order.filter(unit => site.has_arrived(unit, state.elapsed))
-    for duty in site.measure.duties {
+    for duty in duties {
       first =
         present.first_where(unit => site.can_serve(unit, state.lives[unit], duty)) else continue
       priorities[first] = order.size + 1
     }
 
-    priorities
+    Turns { priorities, duties }
   })
 }
 
