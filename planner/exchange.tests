@@ -1,6 +1,6 @@
 // A service refuses a bad move without a word, so these look at what the searches propose.
 
-import ./fill { fill }
+import ./fill { fill_most_then_harshest }
 import ./measure { Measure }
 import ./site { Site, State }
 import ../tests/model
@@ -11,7 +11,7 @@ test "each move is legal, and has just the gain and the swaps that it says" {
     (plant, state) = (Site.new(now), State.new(now))
     measure = Measure.as_given(plant)
     var service = Service.new(plant, state, state.lives, measure)
-    fill(edit service)
+    fill_most_then_harshest(edit service)
     while best_move(service) is some(move) {
       (score, swaps_left) = service.standing()
       if move.swaps > swaps_left {
@@ -34,7 +34,7 @@ test "each cycle is legal and raises the score, given the swaps for it" {
     (plant, state) = (Site.new(now), State.new(now))
     measure = Measure.as_given(plant)
     var service = Service.new(plant, state, state.lives, measure)
-    fill(edit service)
+    fill_most_then_harshest(edit service)
     while find_cycle(service) is some(placements) {
       (score, _) = service.standing()
       is_placed = service.try_place(placements)
@@ -48,7 +48,7 @@ test "no trade, spare or relay upward gains more for each swap than the move tha
     (plant, state) = (Site.new(now), State.new(now))
     measure = Measure.as_given(plant)
     var service = Service.new(plant, state, state.lives, measure)
-    fill(edit service)
+    fill_most_then_harshest(edit service)
     var moves = List<Move?>()
     for position, held in service.layout {
       expect service.best_spares()[position] == service.best_spare(service.spares(), position)

@@ -10,13 +10,23 @@ import ../shortages { Prices }
 import ./service { Placement, Service }
 import ./vacancies { Vacancies }
 
-pub fn fill(edit service: Service) {
+// Fills as many positions as it can, though not always the harshest.
+pub fn fill_most(edit service: Service) {
+  fit_spares(edit service)
+  for _ in 0..service.layout.count(held => held is none) {
+    chain = cheapest_addition(service, service.swaps_left) else return
+    if not service.try_place(chain) { return }
+  }
+}
+
+// Fills as many, and then spends the swaps that are left on having the harshest ones filled.
+pub fn fill_most_then_harshest(edit service: Service) {
   fill_most(edit service)
   promote(edit service, swaps_kept: 0)
 }
 
-// Fills as many positions as `fill`, but spends no more swaps than that takes.
-pub fn fill_sparingly(edit service: Service) {
+// The same, but it takes no more swaps than `fill_most` does.
+pub fn fill_most_then_harshest_if_free(edit service: Service) {
   fill_most(edit service)
   promote(edit service, swaps_kept: service.swaps_left)
 }
@@ -30,9 +40,8 @@ fn promote(edit service: Service, swaps_kept: Int) {
   }
 }
 
-// After `fill`, spends the swaps that are left on part of a chain that it couldn't afford, so that
-// a later service can finish it. That serves the same rates. Returns false if there's none to
-// begin.
+// After filling, spends the swaps that are left on part of a chain that was too long, so that a
+// later service can finish it. That serves the same rates. Returns false if there's none to begin.
 pub fn begin_long_chain(edit service: Service) -> Bool {
   if service.swaps_left == 0 or not service.layout.has(none) { return false }
   part = part_of_addition(service) else part_of_promotion(service) else return false
@@ -57,7 +66,7 @@ fn part_of_promotion(service: Service) -> List<Placement>? {
   part
 }
 
-// Returns prices which show that a new service can't fill more positions than `fill` does.
+// Returns prices which show that a new service can't fill more positions than `fill_most` does.
 //
 // The reward is the swaps that one more would take. A working unit's rent is how many fewer than
 // that it takes to move a vacancy to its position.
@@ -79,15 +88,6 @@ pub fn find_prices(take service: Service) -> Prices {
   }
 
   Prices { reward, rents }
-}
-
-// Fills as many positions as `fill`, though not always the harshest.
-pub fn fill_most(edit service: Service) {
-  fit_spares(edit service)
-  for _ in 0..service.layout.count(held => held is none) {
-    chain = cheapest_addition(service, service.swaps_left) else return
-    if not service.try_place(chain) { return }
-  }
 }
 
 // No way to fill a position is cheaper than one swap, so these need no search.

@@ -2,7 +2,7 @@
 
 import ../shortages { Prices }
 import ./exchange { exchange }
-import ./fill { begin_long_chain, fill, find_prices }
+import ./fill { begin_long_chain, fill_most_then_harshest, find_prices }
 import ./policy { Policy }
 import ./service { Service }
 import ./site { Layout, Site, State }
@@ -22,7 +22,7 @@ pub fn next_layout(site: Site, state: State, policy: Policy) -> Layout {
     return service.layout
   }
 
-  fill(edit service)
+  fill_most_then_harshest(edit service)
   if not begin_long_chain(edit service) {
     match policy.method {
       :even | :biased(_) => exchange(edit service)

@@ -1,7 +1,7 @@
 // Runs the units in turn: each has its group's harshest position until it steps down, and the
 // others stay where they are.
 //
-// Biases can't be relied on for this. `fill` gives that position to any unit that takes the fewest
+// Biases can't be relied on for this. Filling gives that position to any unit that takes the fewest
 // swaps, and `exchange` may have too few left to put the right one there until a period later.
 
 import ./measure { Measure }
@@ -40,8 +40,8 @@ pub fn likely_orders(site: Site, state: State, measure: Measure, duties: [Int]) 
   })
 }
 
-// After `fill`, gives a duty to the unit of highest priority that can serve there, if the allowance
-// permits. The same rates are served.
+// After filling, gives a duty to the unit of highest priority that can serve there, if the
+// allowance permits. The same rates are served.
 pub fn hand_over(edit service: Service, duty: Int) {
   stand_in = service.layout[duty] else return
   units =
@@ -59,7 +59,7 @@ pub fn hand_over(edit service: Service, duty: Int) {
     return
   }
 
-  // If `fill` brought the stand-in from a third position, sending it back saves a swap.
+  // If filling brought the stand-in from a third position, sending it back saves a swap.
   if home is some(third)
       and third != duty
       and third != vacated

@@ -1,13 +1,22 @@
 // A service between rotations, which fills the empty positions and otherwise leaves things alone.
 //
-// It uses the same search as a rotation, on a copy of the site where each working unit only fits
-// the positions that it may be moved to. That search takes the fewest swaps for the positions that
-// it fills, so it never changes a working unit for a spare.
+// It makes a draft in three passes, each of which changes where the working units may go:
+// 1. They may only move up, to harsher positions.
+// 2. If that leaves a position empty that the swaps could fill, just enough of them may also move
+//    across or down.
+// 3. None may move to a position that a spare could fill, unless that saves a shortage.
+//
+// Each draft comes from the same search as a rotation's, on a copy of the site where a unit only
+// fits where it may go. That search takes the fewest swaps for the positions that it fills, so it
+// never changes a working unit for a spare.
 
 import ./exchange { exchange }
-import ./fill { fill, fill_most, fill_sparingly }
+import ./fill { fill_most_then_harshest, fill_most, fill_most_then_harshest_if_free }
 import ./service { Placement, Service }
 import ./site { Layout, Site }
+
+// A copy of the site where units only fit where they may go, and the layout that's chosen there.
+data Draft { allowed: Site, layout: Layout }
 
 // The service must be a new one.
 pub fn keep_up(edit service: Service) {
@@ -15,69 +24,78 @@ pub fn keep_up(edit service: Service) {
 
   if service.swaps_left == 0 or not service.layout.has(none) { return }
 
-  var narrowed = upward_only(service)
-  var layout = layout_on(narrowed, service)
-
-  // No position is left empty that the swaps could fill, even if a unit has to move across or down.
-  if fuller_than(layout, service) is some(fuller) {
-    narrowed = freed_to_match(fuller, narrowed, service)
-    layout = layout_on(narrowed, service)
-  }
-
-  // The search would also move a unit up to save a spare for a gentler position. That's only for a
-  // position that no spare can fill, unless it saves a shortage.
-  var tried = Set<Int>()
-  for _ in 0..layout.size {
-    position = service.site.harshest_first.first_where(
-      at => not tried.has(at) and passes_over_a_spare(service, layout, at)
-    ) else break
-    tried.add(position)
-    reserved = kept_for_spares(narrowed, service, position)
-    other = layout_on(reserved, service)
-    if shortages(other) == shortages(layout) {
-      narrowed = reserved
-      layout = other
-    }
-  }
-
-  _ = service.try_place(placements_for(layout))
+  var draft = move_up_only(service)
+  draft.make_room(service)
+  draft.prefer_spares(service)
+  _ = service.try_place(placements_for(draft.layout))
 }
 
-// Returns the site with each working unit kept to its own position and the harsher ones.
-fn upward_only(service: Service) -> Site {
-  var narrowed = copy service.site
+// The first pass keeps each working unit to its own position and the harsher ones.
+fn move_up_only(service: Service) -> Draft {
+  var allowed = copy service.site
   for home, held in service.layout {
     unit = held else continue
     for position, rate in service.site.rates {
       if position != home and rate <= service.site.rates[home] {
-        narrowed.fits[unit][position] = false
+        allowed.fits[unit][position] = false
       }
     }
   }
 
-  narrowed
+  Draft.new(service, allowed)
 }
 
-// Returns the site with just enough units freed to fill as many positions as `fuller` does. A freed
-// unit may go wherever it fits, since others that move up can leave it a harsher position.
-fn freed_to_match(fuller: Layout, narrowed: Site, service: Service) -> Site {
-  var freed = copy narrowed, moved = List<Int>()
+// The second pass frees just enough units to fill as many positions as the swaps can. A freed unit
+// may go wherever it fits, since others that move up can leave it a harsher position.
+fn Draft.make_room(edit self, service: Service) {
+  fuller = fuller_than(@layout, service) else return
+  var allowed = copy @allowed, moved = List<Int>()
   for position, held in fuller {
-    if held is some(unit) and not narrowed.fits[unit][position] {
-      freed.fits[unit] = service.site.fits[unit]
+    if held is some(unit) and not @allowed.fits[unit][position] {
+      allowed.fits[unit] = service.site.fits[unit]
       moved.push(unit)
     }
   }
 
   // Some of them may only have been moved because that takes fewer swaps than moving others up.
   for unit in moved {
-    freed.fits[unit] = narrowed.fits[unit]
-    var attempt = service.begun_on(freed)
+    allowed.fits[unit] = @allowed.fits[unit]
+    var attempt = service.begun_on(allowed)
     fill_most(edit attempt)
-    if shortages(attempt.layout) > shortages(fuller) { freed.fits[unit] = service.site.fits[unit] }
+    if empty_count(attempt.layout) > empty_count(fuller) {
+      allowed.fits[unit] = service.site.fits[unit]
+    }
   }
 
-  freed
+  self = Draft.new(service, allowed)
+}
+
+// Returns the fullest layout that moves the fewest working units, if it fills more than this one.
+fn fuller_than(layout: Layout, service: Service) -> Layout? {
+  if not layout.has(none) { return none }
+  var attempt = service.begun_on(service.site)
+  fill_most_then_harshest_if_free(edit attempt)
+  if empty_count(attempt.layout) < empty_count(layout) { attempt.layout } else { none }
+}
+
+// The third pass is needed because the search would also move a unit up to save a spare for a
+// gentler position. It closes each such position to the working units, if as many are still filled.
+fn Draft.prefer_spares(edit self, service: Service) {
+  var tried = Set<Int>()
+  for _ in 0..@layout.size {
+    position = service.site.harshest_first.first_where(
+      at => not tried.has(at) and passes_over_a_spare(service, @layout, at)
+    ) else return
+    tried.add(position)
+
+    var allowed = copy @allowed
+    for home, held in service.layout {
+      if held is some(unit) and home != position { allowed.fits[unit][position] = false }
+    }
+
+    other = Draft.new(service, allowed)
+    if empty_count(other.layout) == empty_count(@layout) { self = other }
+  }
 }
 
 // Whether a layout moves a working unit to a position, and gives a gentler one a spare that could
@@ -92,23 +110,16 @@ fn passes_over_a_spare(service: Service, layout: Layout, position: Int) -> Bool 
   })
 }
 
-// Returns the site with no working unit allowed to move to this position.
-fn kept_for_spares(take narrowed: Site, service: Service, position: Int) -> Site {
-  for home, held in service.layout {
-    if held is some(unit) and home != position { narrowed.fits[unit][position] = false }
-  }
-
-  narrowed
-}
-
-fn layout_on(narrowed: Site, service: Service) -> Layout {
-  var attempt = service.begun_on(narrowed)
-  fill(edit attempt)
-  for position in narrowed.harshest_first {
+// Fills what it can, and then lets the goal choose which units move and which spares go in.
+fn Draft.new(service: Service, take allowed: Site) -> Draft {
+  var attempt = service.begun_on(allowed)
+  fill_most_then_harshest(edit attempt)
+  for position in allowed.harshest_first {
     choose_who_moves(edit attempt, service.layout, position)
   }
 
-  with_best_spares(attempt, service.layout)
+  layout = with_best_spares(attempt, service.layout)
+  Draft { allowed, layout }
 }
 
 // If a working unit was moved to this position, sends it back for one of higher priority that has
@@ -136,32 +147,27 @@ fn choose_who_moves(edit attempt: Service, working: Layout, position: Int) {
   ])
 }
 
-// Lets the goal choose which spares go in, and where, with each working unit pinned where it is
-// now.
+// Lets the goal choose which spares go in, and where, with each working unit only allowed where it
+// is now.
 fn with_best_spares(attempt: Service, working: Layout) -> Layout {
-  var pinned = copy attempt.site
+  var allowed = copy attempt.site
   for position, held in attempt.layout {
     unit = held else continue
     if not working.has(unit) { continue }
-    for edit fits in pinned.fits { fits[position] = false }
-    pinned.fits[unit] = List.filled_by(working.size, at => at == position)
+    for edit fits in allowed.fits { fits[position] = false }
+    allowed.fits[unit] = List.filled_by(working.size, at => at == position)
   }
 
-  var chosen = attempt.begun_on(pinned)
-  if not chosen.try_place(placements_for(attempt.layout)) { panic("pinning keeps a layout legal") }
+  var chosen = attempt.begun_on(allowed)
+  if not chosen.try_place(placements_for(attempt.layout)) {
+    panic("each unit is allowed where it is")
+  }
+
   exchange(edit chosen)
   chosen.layout
 }
 
-// Returns the fullest layout that moves the fewest working units, if it fills more than this one.
-fn fuller_than(layout: Layout, service: Service) -> Layout? {
-  if not layout.has(none) { return none }
-  var attempt = service.begun_on(service.site)
-  fill_sparingly(edit attempt)
-  if shortages(attempt.layout) < shortages(layout) { attempt.layout } else { none }
-}
-
-fn shortages(layout: Layout) -> Int { layout.count(held => held is none) }
+fn empty_count(layout: Layout) -> Int { layout.count(held => held is none) }
 
 fn placements_for(layout: Layout) -> List<Placement> {
   List.filled_by(layout.size, position => Placement { position, unit: layout[position] })
