@@ -16,8 +16,8 @@ pub fn smallest(periods: [Period], listed: [Milestone]) -> Int? {
   }
 
   start = try periods.first()?.start
-  later = listed[listed.partition_point(due => due.date <= start)..]
-  elapsed = later.map(due => periods_until(periods, due.date))
+  later = listed[listed.partition_point(milestone => milestone.date <= start)..]
+  elapsed = later.map(milestone => periods_until(periods, milestone.date))
   List.filled_by(max(elapsed.size - 1, 0), at => elapsed[at + 1] - elapsed[at]).min()
 }
 

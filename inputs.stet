@@ -161,7 +161,7 @@ pub fn Unit.harshest_rate(self, positions: [Position]) -> Wear {
 // A unit with less life than this has reached its date of this kind.
 pub fn Unit.life_needed(self, kind: DateKind, positions: [Position]) -> Wear {
   claim every wear: Int {
-    rules.is_due(kind, positions, self, wear) == (@limit - wear < result)
+    rules.has_reached(kind, positions, self, wear) == (@limit - wear < result)
   }
 
   match kind {
@@ -172,7 +172,7 @@ pub fn Unit.life_needed(self, kind: DateKind, positions: [Position]) -> Wear {
 
 // The price of a new unit like this one, unless it has none or a new one would already be due.
 pub fn Unit.renewal_price(self, kind: DateKind, positions: [Position]) -> Price? {
-  claim result == if rules.is_due(kind, positions, self, 0) { none } else { @price }
+  claim result == if rules.has_reached(kind, positions, self, 0) { none } else { @price }
 
   if @price is none or @limit < @life_needed(kind, positions) { none } else { @price }
 }

@@ -6,8 +6,8 @@ import ./inputs { DateKind, Request, Unit }
 import ./outputs { Milestone, Period }
 import ./rules
 
-// Returns them earliest first, and in the request's order on the same date.
-pub fn due(kind: DateKind, request: Request, periods: [Period]) -> List<Milestone> {
+// Returns those of one kind, earliest first, and in the request's order on the same date.
+pub fn dates_of(kind: DateKind, request: Request, periods: [Period]) -> List<Milestone> {
   require every period in periods { period.wear.size == request.units.size }
   claim rules.lists_dates(kind, request, periods, result)
   claim rules.are_earliest_first(result)
@@ -15,7 +15,7 @@ pub fn due(kind: DateKind, request: Request, periods: [Period]) -> List<Mileston
 
   var listed = List<Milestone>()
   for index, unit in request.units {
-    if due_on(kind, request, periods, index) is some(date) {
+    if reached_on(kind, request, periods, index) is some(date) {
       listed.push(Milestone { unit: unit.name, date })
     }
   }
@@ -23,11 +23,11 @@ pub fn due(kind: DateKind, request: Request, periods: [Period]) -> List<Mileston
   listed.sorted_by(milestone => milestone.date)
 }
 
-fn due_on(kind: DateKind, request: Request, periods: [Period], index: Size) -> Date? {
+fn reached_on(kind: DateKind, request: Request, periods: [Period], index: Size) -> Date? {
   require index < request.units.size
   require every period in periods { period.wear.size == request.units.size }
   claim every date: Date {
-    (result == date) == rules.falls_due_on(kind, request, periods, index, date)
+    (result == date) == rules.reaches_on(kind, request, periods, index, date)
   }
 
   unit = request.units[index]
@@ -51,18 +51,18 @@ pub proof fn each_steps_down_first(
   calendar.ends_rise(request, periods)
 }
 
-// Wear never falls and dates only rise, so a unit that's due is worn out in every later period.
-pub proof fn none_is_used_once_due(request: Request, periods: [Period], listed: [Milestone]) {
+// Wear never falls and dates only rise, so a unit that's worn out stays so in every later period.
+pub proof fn none_is_used_once_worn_out(request: Request, periods: [Period], listed: [Milestone]) {
   require rules.follows_calendar(request, periods), rules.projects_exactly(request, periods)
   require rules.uses_nothing_worn_out(request, periods)
   require rules.lists_dates(:replacements, request, periods, listed)
-  claim rules.retires_when_due(periods, listed)
+  claim rules.retires_when_worn_out(periods, listed)
 
   prove every at, period in periods {
     every index, unit in request.units {
       every date: Date {
         if period.layout.has(unit.name)
-            and rules.falls_due_on(:replacements, request, periods, index, date) {
+            and rules.reaches_on(:replacements, request, periods, index, date) {
           period.end <= date
         }
       }
@@ -83,7 +83,7 @@ proof fn serves_before_wearing_out(
   require rules.follows_calendar(request, periods), rules.projects_exactly(request, periods)
   require rules.uses_nothing_worn_out(request, periods)
   require periods[at].layout.has(request.units[index].name)
-  require rules.falls_due_on(:replacements, request, periods, index, date)
+  require rules.reaches_on(:replacements, request, periods, index, date)
   claim periods[at].end <= date
 
   unit = request.units[index]

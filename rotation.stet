@@ -100,7 +100,10 @@ pub fn plan(request: Request) -> Plan fails Problem {
     rules.step_down_first(result.step_downs, result.replacements)
   }
 
-  claim if succeeds { rules.retires_when_due(result.periods, result.replacements) }
+  claim if succeeds {
+    rules.retires_when_worn_out(result.periods, result.replacements)
+  }
+
   claim if succeeds {
     rules.is_smallest_gap(request.start, result.periods, result.replacements, result.smallest_gap())
   }
@@ -148,13 +151,13 @@ pub fn plan(request: Request) -> Plan fails Problem {
     panic("the planner broke a rule: {breach.name}")
   }
 
-  if not shortages.are_unavoidable(stocked, periods, chosen.prices) {
+  if not shortages.are_unavoidable(stocked, periods, chosen.evidence) {
     panic("the planner couldn't show that a shortage was unavoidable")
   }
 
-  replacements = milestones.due(:replacements, stocked, periods)
-  step_downs = milestones.due(:step_downs, stocked, periods)
-  proof milestones.none_is_used_once_due(stocked, periods, replacements)
+  replacements = milestones.dates_of(:replacements, stocked, periods)
+  step_downs = milestones.dates_of(:step_downs, stocked, periods)
+  proof milestones.none_is_used_once_worn_out(stocked, periods, replacements)
   proof milestones.each_steps_down_first(stocked, periods, step_downs, replacements)
   proof calendar.ends_rise(request, periods)
 

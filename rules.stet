@@ -258,16 +258,17 @@ pub spec fn is_harshest_rate(positions: [Position], unit: Unit, rate: Int) -> Bo
       or any position in positions { is_allowed(unit, position) and position.rate == rate })
 }
 
-pub spec fn is_due(kind: DateKind, positions: [Position], unit: Unit, wear: Int) -> Bool {
+// Whether a unit with this wear has reached a kind of milestone.
+pub spec fn has_reached(kind: DateKind, positions: [Position], unit: Unit, wear: Int) -> Bool {
   match kind {
     :replacements => is_worn_out(positions, unit, wear)
     :step_downs => has_stepped_down(positions, unit, wear)
   }
 }
 
-// Whether `date` is the first on which the unit at `index` is due, among the plan's start and the
-// ends of its periods.
-pub spec fn falls_due_on(
+// Whether `date` is the first on which the unit at `index` has reached its milestone, among the
+// plan's start and the ends of its periods.
+pub spec fn reaches_on(
   kind: DateKind,
   request: Request,
   periods: [Period],
@@ -275,14 +276,14 @@ pub spec fn falls_due_on(
   date: Date,
 ) -> Bool {
   unit = request.units.get(index) else return false
-  if is_due(kind, request.positions, unit, unit.wear) { return date == request.start }
+  if has_reached(kind, request.positions, unit, unit.wear) { return date == request.start }
   first = periods.find_where(
-    period => is_due(kind, request.positions, unit, period.wear.get(index) else 0)
+    period => has_reached(kind, request.positions, unit, period.wear.get(index) else 0)
   )
   first is some(at) and date == periods[at].end
 }
 
-// Whether the listed units are just those that fall due, each with its date.
+// Whether the listed units are just those that reach this kind of milestone, each with its date.
 pub spec fn lists_dates(
   kind: DateKind,
   request: Request,
@@ -291,14 +292,14 @@ pub spec fn lists_dates(
 ) -> Bool {
   (every index, unit in request.units {
     every date: Date {
-      if falls_due_on(kind, request, periods, index, date) {
+      if reaches_on(kind, request, periods, index, date) {
         listed.has(Milestone { unit: unit.name, date })
       }
     }
   })
-    and every due in listed {
+    and every milestone in listed {
       any index, unit in request.units {
-        unit.name == due.unit and falls_due_on(kind, request, periods, index, due.date)
+        unit.name == milestone.unit and reaches_on(kind, request, periods, index, milestone.date)
       }
     }
 }
@@ -309,12 +310,16 @@ pub spec fn are_earliest_first(listed: [Milestone]) -> Bool {
   }
 }
 
-pub spec fn are_listed_once(listed: [Milestone]) -> Bool { listed.all_distinct(due => due.unit) }
+pub spec fn are_listed_once(listed: [Milestone]) -> Bool {
+  listed.all_distinct(milestone => milestone.unit)
+}
 
 // Whether each unit that needs replacing is listed as stepping down, on that date or before it.
 pub spec fn step_down_first(step_downs: [Milestone], replacements: [Milestone]) -> Bool {
-  every due in replacements {
-    any step_down in step_downs { step_down.unit == due.unit and step_down.date <= due.date }
+  every replacement in replacements {
+    any step_down in step_downs {
+      step_down.unit == replacement.unit and step_down.date <= replacement.date
+    }
   }
 }
 
@@ -362,10 +367,10 @@ pub spec fn uses_nothing_worn_out(request: Request, periods: [Period]) -> Bool {
 }
 
 // Whether no unit is in a position on its replacement date, or on any day after it.
-pub spec fn retires_when_due(periods: [Period], replacements: [Milestone]) -> Bool {
-  every due in replacements {
+pub spec fn retires_when_worn_out(periods: [Period], replacements: [Milestone]) -> Bool {
+  every replacement in replacements {
     every period in periods {
-      if period.layout.has(due.unit) { period.end <= due.date }
+      if period.layout.has(replacement.unit) { period.end <= replacement.date }
     }
   }
 }
@@ -485,7 +490,7 @@ pub spec fn is_bought_by(purchase: Purchase, earlier: [Unit], new: Unit) -> Bool
 
 // Whether a unit has a price, and a new one wouldn't already be due.
 pub spec fn is_renewable(buying: Buying, positions: [Position], unit: Unit) -> Bool {
-  unit.price is not none and not is_due(buying.due, positions, unit, 0)
+  unit.price is not none and not has_reached(buying.due, positions, unit, 0)
 }
 
 // Whether a purchase is ordered one lead time before `due`, or on the start if that's later, and

@@ -3,8 +3,9 @@
 // Pretend that filling a position earns a reward, that each unit in use costs a rent, and that each
 // swap costs 1. A layout's rewards go on its rents, its swaps and each position's profit. So if all
 // the rents, the whole allowance and each position's best possible profit add up to less than the
-// rewards for n positions, then no layout fills n. That's true of any prices, so the planner's
-// needn't be trusted. (They're a solution to the dual of the assignment problem.)
+// rewards for n positions, then no layout fills n. That's true of any reward and rents, so the
+// planner's needn't be trusted. (They're a solution to the dual of the assignment problem, and have
+// nothing to do with what units cost to buy.)
 
 import time { Date }
 import ./inputs { Count, Request, Unit, Wear }
@@ -12,10 +13,10 @@ import ./outputs { Period }
 import ./rules
 
 // `rents` is in the order of the request's units.
-pub data Prices { reward: Count, rents: List<Count> }
+pub data Evidence { reward: Count, rents: List<Count> }
 
-// Whether each period either has no shortage, or has prices which show that it couldn't have fewer.
-pub fn are_unavoidable(request: Request, periods: [Period], prices: [Prices?]) -> Bool {
+// Whether each period either has no shortage, or has evidence that it couldn't have fewer.
+pub fn are_unavoidable(request: Request, periods: [Period], evidence: [Evidence?]) -> Bool {
   claim if result { rules.are_as_full_as_possible(request, periods) }
 
   needed_lives = find_needed_lives(request)
@@ -27,7 +28,7 @@ pub fn are_unavoidable(request: Request, periods: [Period], prices: [Prices?]) -
 
     filled = period.layout.count(held => held is not none)
     if filled < request.positions.size {
-      offered = prices[at] else return false
+      offered = evidence[at] else return false
       if not rules_out(request, needed_lives, period.start, before, wear, offered, filled + 1) {
         return false
       }
@@ -52,38 +53,39 @@ fn find_needed_lives(request: Request) -> List<List<Wear?>> {
   })
 }
 
-// Whether the prices show that a service on `date` can't fill `target` positions, from this layout
-// and wear.
+// Whether the evidence shows that a service on `date` can't fill `target` positions, from this
+// layout and wear.
 fn rules_out(
   request: Request,
   needed_lives: [List<Wear?>],
   date: Date,
   before: [Text?],
   wear: [Wear],
-  prices: Prices,
+  evidence: Evidence,
   target: Int,
 ) -> Bool {
   require before.size == request.positions.size, wear.size == request.units.size
   proved require covers_legal_choices(request, needed_lives)
   claim if result { rules.fills_at_most(request, date, before, wear, target - 1) }
 
-  if prices.rents.size != request.units.size { return false }
+  if evidence.rents.size != request.units.size { return false }
   profits = List.filled_by(
     before.size,
-    at => best_profit(request, needed_lives, date, before, wear, prices, at),
+    at => best_profit(request, needed_lives, date, before, wear, evidence, at),
   )
   most_swaps = min(request.swaps_per_service, before.size)
   prove every other: List<Text?> {
     if rules.is_legal(request, date, before, wear, other) {
-      prices.reward * rules.filled_count(other) <= profits.sum() + prices.rents.sum() + most_swaps
+      evidence.reward * rules.filled_count(other)
+        <= profits.sum() + evidence.rents.sum() + most_swaps
     }
   } by {
     rewards_are_spent(
-      request.units, before, other, prices.reward, profits, prices.rents, other.size,
+      request.units, before, other, evidence.reward, profits, evidence.rents, other.size,
     )
   }
 
-  profits.sum() + prices.rents.sum() + most_swaps < prices.reward * target
+  profits.sum() + evidence.rents.sum() + most_swaps < evidence.reward * target
 }
 
 // The most that the position `at` can earn with any unit. It earns 0 by staying empty.
@@ -93,23 +95,23 @@ fn best_profit(
   date: Date,
   before: [Text?],
   wear: [Wear],
-  prices: Prices,
+  evidence: Evidence,
   at: Int,
 ) -> Int {
   require 0 <= at < request.positions.size, before.size == request.positions.size
-  require wear.size == request.units.size, prices.rents.size == request.units.size
+  require wear.size == request.units.size, evidence.rents.size == request.units.size
   proved require covers_legal_choices(request, needed_lives)
   claim result >= 0 and every index, unit in request.units {
     if rules.has_arrived(unit, date)
         and rules.may_serve(request.positions, unit, wear[index], request.positions[at]) {
-      result >= prices.reward - prices.rents[index] - Int(before[at] != unit.name)
+      result >= evidence.reward - evidence.rents[index] - Int(before[at] != unit.name)
     }
   }
 
   var best = 0
   for index, unit in request.units {
     needed = needed_lives[index][at] else continue
-    after_rent = prices.reward - prices.rents[index]
+    after_rent = evidence.reward - evidence.rents[index]
     if after_rent > best and unit.limit - wear[index] >= needed and unit.has_arrived(date) {
       best = after_rent - Int(before[at] != unit.name)
     }

@@ -2,8 +2,8 @@ import time { Date }
 import ./inputs { Position, Unit }
 import ./ledger
 
-// The spare b only fits q, so it takes two swaps to fill p. Returns whether any small prices excuse
-// leaving things as they are.
+// The spare b only fits q, so it takes two swaps to fill p. Returns whether any evidence, in small
+// numbers, excuses leaving things as they are.
 fn can_excuse(swaps_per_service: Int, spare_limit: Int, rate_of_q: Int = 1) -> Bool {
   start = Date { year: 2027, month: 1, day: 1 }
   request = Request {
@@ -24,13 +24,13 @@ fn can_excuse(swaps_per_service: Int, spare_limit: Int, rate_of_q: Int = 1) -> B
 
   periods = ledger.record(request, [start, Date { ..start, day: 2 }], [[none, "a", none]])
   any n in 0..125 {
-    are_unavoidable(request, periods, [Prices { reward: n / 25, rents: [n / 5 % 5, n % 5] }])
+    are_unavoidable(request, periods, [Evidence { reward: n / 25, rents: [n / 5 % 5, n % 5] }])
   }
     or are_unavoidable(request, periods, [none])
-    or are_unavoidable(request, periods, [Prices { reward: 9, rents: [] }])
+    or are_unavoidable(request, periods, [Evidence { reward: 9, rents: [] }])
 }
 
-test "no prices excuse a shortage that the service could have filled" {
+test "no evidence excuses a shortage that the service could have filled" {
   expect not can_excuse(each(2, Int.max_value()), spare_limit: each(1, 9))
 }
 

@@ -148,7 +148,7 @@ proof fn latest_has_not_stepped_down(
   }
 
   first = periods.find_where(
-    period => rules.is_due(:step_downs, stocked.positions, unit, period.wear.get(index) else 0)
+    period => rules.has_reached(:step_downs, stocked.positions, unit, period.wear.get(index) else 0)
   )
   date = if not rules.has_stepped_down(request.positions, unit, unit.wear)
       and first is some(found) {
@@ -157,7 +157,7 @@ proof fn latest_has_not_stepped_down(
     request.start
   }
 
-  prove rules.falls_due_on(:step_downs, stocked, periods, index, date)
+  prove rules.reaches_on(:step_downs, stocked, periods, index, date)
   prove date <= periods[at].start
   prove step_downs.has(Milestone { unit: unit.name, date })
   prove rules.is_bought_for(purchases, unit.name)

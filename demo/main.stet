@@ -41,7 +41,10 @@ fn print_plan(title: Str, request: Request) {
     Console.print("{period.start}{wear}  {work(period)}")
   }
 
-  for due in plan.replacements { Console.print("Replace {due.unit} on {due.date}.") }
+  for replacement in plan.replacements {
+    Console.print("Replace {replacement.unit} on {replacement.date}.")
+  }
+
   if plan.first_shortage() is some(date) { Console.print("The first shortage is on {date}.") }
 }
 

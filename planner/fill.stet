@@ -6,7 +6,7 @@
 // filling one more position of some rate in place of a gentler one.
 
 import ../inputs { Count }
-import ../shortages { Prices }
+import ../shortages { Evidence }
 import ./service { Placement, Service }
 import ./vacancies { Vacancies }
 
@@ -66,11 +66,11 @@ fn part_of_promotion(service: Service) -> List<Placement>? {
   part
 }
 
-// Returns prices which show that a new service can't fill more positions than `fill_most` does.
+// Returns evidence that a new service can't fill more positions than `fill_most` does.
 //
 // The reward is the swaps that one more would take. A working unit's rent is how many fewer than
 // that it takes to move a vacancy to its position.
-pub fn find_prices(take service: Service) -> Prices {
+pub fn find_evidence(take service: Service) -> Evidence {
   fill_most(edit service)
   var vacancies = Vacancies.new(service)
   vacancies.search_from(service, service.site.harshest_first)
@@ -87,7 +87,7 @@ pub fn find_prices(take service: Service) -> Prices {
     }
   }
 
-  Prices { reward, rents }
+  Evidence { reward, rents }
 }
 
 // No way to fill a position is cheaper than one swap, so these need no search.

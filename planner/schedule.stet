@@ -4,11 +4,11 @@ import time { Date }
 import ../calendar
 import ../inputs { Request, Stagger, Unit }
 import ../rules
-import ../shortages { Prices }
+import ../shortages { Evidence }
 import ./names
 import ./run { Run }
 import ./stagger { choose_policy }
-import ./step { next_layout, next_prices }
+import ./step { next_layout, next_evidence }
 
 pub data Schedule {
   // The request's units, and then those that were bought.
@@ -16,13 +16,13 @@ pub data Schedule {
   // The name of the unit in each position, for each period.
   layouts: List<List<Text?>>,
   // For each period that has a shortage, the evidence that it couldn't be avoided.
-  prices: List<Prices?>,
+  evidence: List<Evidence?>,
 }
 
 pub fn choose(request: Request, dates: [Date]) -> Schedule {
   proved require rules.is_well_named(request.units, request.positions)
   proved require rules.are_service_dates(request, dates)
-  claim result.layouts.size == request.periods and result.prices.size == request.periods
+  claim result.layouts.size == request.periods and result.evidence.size == request.periods
   claim rules.are_legal(request.with_units(result.units), dates, result.layouts)
   claim rules.keep_good_layouts(request.with_units(result.units), result.layouts)
   claim rules.are_units_distinct(result.units)
@@ -35,10 +35,10 @@ pub fn choose(request: Request, dates: [Date]) -> Schedule {
     run.policy = choose_policy(run, Stagger { ..stagger, first }, request.periods)
   }
 
-  var layouts = List<List<Text?>>(), prices = List<Prices?>()
+  var layouts = List<List<Text?>>(), evidence = List<Evidence?>()
   buy(edit run, edit stocked, request, dates, layouts)
   for at, date in dates[..request.periods] {
-    invariant layouts.size == at and prices.size == at
+    invariant layouts.size == at and evidence.size == at
     invariant is_in_step(run, stocked, request, dates, layouts)
 
     layout = next_layout(run.site, run.state, run.policy)
@@ -46,17 +46,19 @@ pub fn choose(request: Request, dates: [Date]) -> Schedule {
     proof names.allowed_is_legal(stocked, run.site, date, layouts, run.state, layout, named)
     proof names.staying_means_the_same(stocked, run.site, layouts, run.state)
     layouts.push(named)
-    prices.push(if layout.has(none) { next_prices(run.site, run.state, run.policy) } else { none })
+    evidence.push(
+      if layout.has(none) { next_evidence(run.site, run.state, run.policy) } else { none }
+    )
     run.state.advance(run.site, layout)
     buy(edit run, edit stocked, request, dates, layouts)
   }
 
   // Units that were bought after a service had no part in it.
-  for edit offered in prices {
+  for edit offered in evidence {
     if edit offered is some(found) { found.rents.grow_to(stocked.units.size, 0) }
   }
 
-  Schedule { units: stocked.units, layouts, prices }
+  Schedule { units: stocked.units, layouts, evidence }
 }
 
 // Adds a new unit, to both the run and `stocked`, for each that falls due after these layouts.

@@ -1,8 +1,8 @@
 // One period of a plan.
 
-import ../shortages { Prices }
+import ../shortages { Evidence }
 import ./exchange { exchange }
-import ./fill { begin_long_chain, fill_most_then_harshest, find_prices }
+import ./fill { begin_long_chain, fill_most_then_harshest, find_evidence }
 import ./policy { Policy }
 import ./service { Service }
 import ./site { Layout, Site, State }
@@ -35,7 +35,7 @@ pub fn next_layout(site: Site, state: State, policy: Policy) -> Layout {
   service.layout
 }
 
-// A policy doesn't change how many positions can be filled, so these prices hold for any.
-pub fn next_prices(site: Site, state: State, policy: Policy) -> Prices {
-  find_prices(Service.new(site, state, state.lives, policy.measure))
+// A policy doesn't change how many positions can be filled, so this evidence holds for any.
+pub fn next_evidence(site: Site, state: State, policy: Policy) -> Evidence {
+  find_evidence(Service.new(site, state, state.lives, policy.measure))
 }

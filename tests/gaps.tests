@@ -18,11 +18,11 @@ test "the smallest gaps are counted in periods, between the dates after the star
 test "old scrap is listed, but doesn't count toward either gap" {
   request = car_with_scrap()
   planned = plan(request)
-  expect planned.replacements.map(due => due.unit).join("") == "XYABCDE"
-  expect planned.replacements.map(due => due.date)
+  expect planned.replacements.map(milestone => milestone.unit).join("") == "XYABCDE"
+  expect planned.replacements.map(milestone => milestone.date)
     == [0, 0, 18, 21, 23, 26, 28].filter_map(periods => request.start.plus_months(3 * periods))
-  expect planned.step_downs.map(due => due.unit).join("") == "XYABCDE"
-  expect planned.step_downs.map(due => due.date)
+  expect planned.step_downs.map(milestone => milestone.unit).join("") == "XYABCDE"
+  expect planned.step_downs.map(milestone => milestone.date)
     == [0, 0, 17, 20, 23, 25, 27].filter_map(periods => request.start.plus_months(3 * periods))
   expect gaps(planned) == (2, 2)
 }

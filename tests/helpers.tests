@@ -34,7 +34,7 @@ pub fn layouts(periods: [Period]) -> Text {
 
 // Writes replacements or step-downs, as in "b 2027-01-02, a 2027-01-04".
 pub fn dates(listed: [Replacement]) -> Text {
-  listed.map(due => "{due.unit} {due.date}").join(", ")
+  listed.map(milestone => "{milestone.unit} {milestone.date}").join(", ")
 }
 
 // Writes the same with the number of periods before each date, as in "b 1, a 3".
