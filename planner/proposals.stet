@@ -9,10 +9,12 @@ import random { Rng }
 import ./biases { Biases }
 import ./trial { Course, Expiry, Spacing }
 
+type PositiveBias = i128 where it >= 1
+
 pub type Proposer {
   lives: List<Int>,
   // About how much bias moves a unit's date by one period, which is the mean weight.
-  bias_per_period: i128,
+  bias_per_period: PositiveBias,
   gap: Int,
   // The gap, or the periods until the even plan's last date if that's less. A caller may ask for a
   // gap that's far out of reach, and biases on that scale would all give the same plan.
@@ -50,7 +52,7 @@ pub fn Proposer.staircase(self, step: i128) -> Biases {
 // Returns steps that each grow by about an eighth, up to twice what a gap usually needs. The rates
 // can make it need far more, so then they double, until the units would be used strictly in turn.
 pub fn Proposer.staircase_steps(self) -> List<i128> {
-  var steps = List<i128>(), step = @bias_per_period
+  var steps = List<i128>(), step: i128 = @bias_per_period
   while step <= 2 * @bias_per_period * @gap_in_sight {
     steps.push(step)
     step += max(step / 8, max(@bias_per_period / 2, 1))
