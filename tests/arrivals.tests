@@ -1,5 +1,5 @@
 import rotation { DateKind, Goal, Request, Stagger, Swap, Unit, plan }
-import ./flow
+import ./checks { expect_fullest_and_harshest, expect_fullest_legal_layout }
 import ./helpers { daily, layouts, on, position, unit }
 import ./model
 import ./sites { random_site, with_arrivals }
@@ -45,9 +45,7 @@ test "a stagger looks past a time when nothing is running, to the units that are
 test "each service fills as many positions as it can with the units that have arrived" {
   seed = u64(each(0..300))
   for (now, layout) in model.services(with_arrivals(model.random_request(seed), seed)) {
-    legal = model.legal_layouts(now)
-    expect legal.has(layout)
-    expect legal.map(other => model.filled(other)).max() == model.filled(layout)
+    expect_fullest_legal_layout(now, layout)
   }
 }
 
@@ -56,9 +54,5 @@ test "on larger sites too, and they're the harshest ones, under either goal" {
   var request = with_arrivals(random_site(seed, 12), seed)
   stagger = Stagger { gap: 2, look_ahead: 10, tries: 20, first: each(DateKind.all) }
   request.goal = each(Goal.even, :staggered(stagger))
-  for (now, layout) in model.services(request) {
-    expect now.units.all(used => not layout.has(used.name) or model.is_usable(now, used))
-    expect not flow.can_fill(now, model.filled(layout) + 1)
-    expect model.filled_rates(now, layout) == flow.harshest_rates(now, model.filled(layout))
-  }
+  for (now, layout) in model.services(request) { expect_fullest_and_harshest(now, layout) }
 }

@@ -1,7 +1,7 @@
 // Odd requests and large ones. No proof rules out a panic in the search, so these look for one.
 
 import rotation { Buying, Count, DateKind, Goal, Positive, Price, Request, Stagger, Wear, plan }
-import ./flow
+import ./checks { expect_fullest, expect_fullest_and_harshest }
 import ./helpers { daily, position, unit }
 import ./model
 import ./sites { random_site }
@@ -43,9 +43,11 @@ test "any amounts, allowance, gap, buying and rotations get the fullest plan" (
 
   for apart in [1, rotate_every] {
     for at, (now, layout) in model.services(Request { ..request, rotate_every: apart }) {
-      expect not flow.can_fill(now, model.filled(layout) + 1)
-      if at % apart != 0 { continue }
-      expect model.filled_rates(now, layout) == flow.harshest_rates(now, model.filled(layout))
+      if at % apart == 0 {
+        expect_fullest_and_harshest(now, layout)
+      } else {
+        expect_fullest(now, layout)
+      }
     }
   }
 }
@@ -64,6 +66,6 @@ test "a stagger's random variations don't panic on sites of many shapes" {
 
 test "sites of many shapes with up to 120 positions get the fullest plan" {
   for (now, layout) in model.services(random_site(u64(each(0..40)), 120)) {
-    expect not flow.can_fill(now, model.filled(layout) + 1)
+    expect_fullest(now, layout)
   }
 }

@@ -1,5 +1,5 @@
 import rotation { Goal, Removal, Stagger, Swap, plan }
-import ./flow
+import ./checks { expect_fullest, expect_fullest_legal_layout }
 import ./helpers { daily, layouts, position, unit }
 import ./model
 import ./sites { random_site }
@@ -53,17 +53,12 @@ expect plan(daily([], [], 1, 3_000_000)) fails :ends_too_late
 
 test "each service fills as many positions as any legal layout does" {
   for (now, layout) in model.services(model.random_request(u64(each(0..500)))) {
-    legal = model.legal_layouts(now)
-    expect legal.has(layout)
-    expect legal.map(other => model.filled(other)).max() == model.filled(layout)
+    expect_fullest_legal_layout(now, layout)
   }
 }
 
 test "on larger sites of many shapes, each service fills all it can with units that have life" {
   var request = random_site(u64(each(0..300)), 24)
   request.goal = each(Goal.even, :staggered(Stagger { gap: 2, look_ahead: 10, tries: 8 }))
-  for (now, layout) in model.services(request) {
-    expect not flow.can_fill(now, model.filled(layout) + 1)
-    expect not now.units.any(used => layout.has(used.name) and model.is_worn_out(now, used))
-  }
+  for (now, layout) in model.services(request) { expect_fullest(now, layout) }
 }

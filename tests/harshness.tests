@@ -1,7 +1,7 @@
 // Which positions are filled, when not all of them can be.
 
 import rotation { Goal, Position, Stagger, Unit, plan }
-import ./flow
+import ./checks { expect_fullest_and_harshest }
 import ./helpers { daily, layouts, position, unit }
 import ./model
 import ./sites { random_site }
@@ -108,7 +108,5 @@ test "no legal layout that's as full serves harsher positions" {
   seed = u64(each(0..300))
   var request = each(model.random_request(seed), random_site(seed, 8), random_site(seed, 24))
   request.goal = each(Goal.even, :staggered(Stagger { gap: 2, look_ahead: 10, tries: 8 }))
-  for (now, layout) in model.services(request) {
-    expect model.filled_rates(now, layout) == flow.harshest_rates(now, model.filled(layout))
-  }
+  for (now, layout) in model.services(request) { expect_fullest_and_harshest(now, layout) }
 }

@@ -2,7 +2,7 @@
 
 import random
 import rotation { DateKind, Request, Stagger, plan }
-import ./flow
+import ./checks { expect_fullest_and_harshest }
 import ./helpers { daily, gap_within, periods_before, position, priced, readme_car, unit }
 import ./model
 
@@ -111,7 +111,5 @@ test "the gentler position is left empty, however little its rate differs" {
   for at, edit place in request.positions { place.rate += at }
   request.rotate_every = 1
   request.goal = :staggered(Stagger { gap: 4, look_ahead: 0, tries: 20 })
-  for (now, layout) in model.services(request) {
-    expect model.filled_rates(now, layout) == flow.harshest_rates(now, model.filled(layout))
-  }
+  for (now, layout) in model.services(request) { expect_fullest_and_harshest(now, layout) }
 }

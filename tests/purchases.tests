@@ -1,7 +1,7 @@
 // The rules of buying, on random sites.
 
 import rotation { Buying, DateKind, Goal, PassedOver, Plan, Purchase, Request, Stagger, Unit, plan }
-import ./flow
+import ./checks { expect_fullest_and_harshest }
 import ./helpers { priced }
 import ./model
 import ./sites { random_site, with_buying }
@@ -60,11 +60,7 @@ test "a plan buys just what the rules call for" {
 test "each service fills the most and the harshest positions that it can with what has arrived" {
   seed = u64(each(0..100))
   request = Request { ..with_buying(random_site(seed, 8), seed), goal: each_goal() }
-  for (now, layout) in model.services(request) {
-    expect now.units.all(used => not layout.has(used.name) or model.is_usable(now, used))
-    expect not flow.can_fill(now, model.filled(layout) + 1)
-    expect model.filled_rates(now, layout) == flow.harshest_rates(now, model.filled(layout))
-  }
+  for (now, layout) in model.services(request) { expect_fullest_and_harshest(now, layout) }
 }
 
 test "a site that starts in good order is never short, with a swap for each position" {

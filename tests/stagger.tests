@@ -1,4 +1,5 @@
 import rotation { DateKind, Plan, Request, Stagger, plan }
+import ./checks { expect_fullest_legal_layout }
 import ./helpers { car, daily, duty_and_standbys, gap_within, layouts, position, priced, unit }
 import ./model
 import ./sites { random_site, with_buying }
@@ -156,11 +157,7 @@ test "the largest amounts don't overflow" {
 test "staggering never leaves a position empty that could be filled" {
   var request = model.random_request(u64(each(0..300)))
   request.goal = :staggered(Stagger { gap: 3, tries: 20, first: each(DateKind.all) })
-  for (now, layout) in model.services(request) {
-    legal = model.legal_layouts(now)
-    expect legal.has(layout)
-    expect legal.map(other => model.filled(other)).max() == model.filled(layout)
-  }
+  for (now, layout) in model.services(request) { expect_fullest_legal_layout(now, layout) }
 }
 
 test "the dates that come first are never closer, within the gap, than in an even plan" {

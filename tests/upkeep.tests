@@ -2,7 +2,7 @@
 
 import random
 import rotation { Goal, Position, Request, Stagger, Unit, plan }
-import ./flow
+import ./checks { expect_fullest, expect_fullest_legal_layout }
 import ./helpers { daily, layouts, on, position, unit }
 import ./model
 import ./sites { random_site, with_buying }
@@ -241,11 +241,12 @@ test "working units only stay or move up, unless no such layout is as full as an
   seed = u64(each(0..600))
   site = each(model.random_request(seed), random_site(seed, 4), disrupted_site(seed))
   for (now, layout) in upkeeps(site, seed) {
-    legal = model.legal_layouts(now)
-    most = legal.map(other => model.filled(other)).max()
-    expect legal.has(layout) and model.filled(layout) == most
+    expect_fullest_legal_layout(now, layout)
 
-    allowed = legal.filter(other => model.filled(other) == most and keeps_to_the_rule(now, other))
+    allowed = model.legal_layouts(now).filter(other => {
+      model.filled(other) == model.filled(layout) and keeps_to_the_rule(now, other)
+    })
+
     if allowed.is_empty() { continue }
     expect allowed.has(layout)
     for other in allowed {
@@ -348,7 +349,7 @@ test "between rotations with one swap, even wear can miss a fresher spare" {
 test "on larger sites, all is filled that can be, and no working unit is taken out of use" {
   seed = u64(each(0..300))
   for (now, layout) in upkeeps(random_site(seed, 16), seed) {
-    expect not flow.can_fill(now, model.filled(layout) + 1)
+    expect_fullest(now, layout)
     expect working(now).all(home => layout.has(home.holds))
     if working(now) == now.positions { expect model.swap_count(now, layout) == 0 }
   }
