@@ -1,6 +1,6 @@
 import rotation { Period, Request, plan }
 import ./flow
-import ./helpers { car, daily, layouts, position, unit }
+import ./helpers { car, daily, directional_car, layouts, position, unit }
 import ./model
 import ./sites { random_site }
 
@@ -70,13 +70,7 @@ test "one swap at a time rests a worn unit by way of an equally harsh position" 
 }
 
 test "directional tires stay on their own side" {
-  var request = car(4, 4, 2)
-  for at, edit tire in request.units {
-    side = if at % 2 == 0 { "left" } else { "right" }
-    tire.fits = :only(["front {side}", "rear {side}"])
-  }
-
-  expect layouts(plan(request).periods) == "abcd cdab"
+  expect layouts(plan(directional_car(2)).periods) == "abcd cdab"
 }
 
 test "when units are short, the gentlest position is the one left empty" {
@@ -103,21 +97,14 @@ test "three units move round when no two of them may trade places" {
   expect layouts(plan(daily(units, positions, 2, 1)).periods) == "abc"
 }
 
-// This is highest when the units with the most life have the highest rates.
-fn life_times_rate(request: Request, layout: [Text?]) -> i128 {
-  request.units.sum(unit => {
-    at = layout.find_where(held => held == unit.name) else return i128(0)
-    i128(unit.limit - unit.wear) * request.positions[at].rate
-  })
-}
-
 test "with a swap for each position, no layout sends fresher units to harsher positions" {
   var request = model.random_request(u64(each(0..1000)))
   request.swaps_per_service = request.positions.size
   for (now, layout) in model.services(request) {
     rates = model.filled_rates(now, layout)
     rivals = model.legal_layouts(now).filter(other => model.filled_rates(now, other) >= rates)
-    expect rivals.map(other => life_times_rate(now, other)).max() == life_times_rate(now, layout)
+    expect rivals.map(other => model.life_times_rate(now, other)).max()
+      == model.life_times_rate(now, layout)
   }
 }
 
@@ -135,7 +122,7 @@ test "with two swaps or more, no spare or trade that the service can afford woul
   request.swaps_per_service = max(request.swaps_per_service, 2)
   for (now, layout) in model.services(request) {
     if has_shortage_to_work_on(now, layout) { continue }
-    score = life_times_rate(now, layout)
+    score = model.life_times_rate(now, layout)
     for moved in now.units.filter(candidate => not model.is_worn_out(now, candidate)) {
       for to, target in now.positions {
         if not model.has_life_for(moved, target) { continue }
@@ -151,7 +138,7 @@ test "with two swaps or more, no spare or trade that the service can afford woul
         }
 
         expect model.swap_count(now, other) > now.swaps_per_service
-          or life_times_rate(now, other) <= score
+          or model.life_times_rate(now, other) <= score
       }
     }
   }
@@ -166,7 +153,7 @@ test "with two swaps or more, no affordable change to two positions would do bet
     for other in model.legal_layouts(now) {
       changes = List.filled_by(layout.size, at => at).count(at => other[at] != layout[at])
       if changes <= 2 and other.map(held => held is none) == layout.map(held => held is none) {
-        expect life_times_rate(now, other) <= life_times_rate(now, layout)
+        expect model.life_times_rate(now, other) <= model.life_times_rate(now, layout)
       }
     }
   }

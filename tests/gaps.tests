@@ -1,6 +1,6 @@
-import rotation { Interval, Plan, Replacement, Request, plan }
+import rotation { Interval, Plan, Replacement, Request, Stagger, plan }
 import time { Date }
-import ./helpers { car_with_scrap, daily, position, unit }
+import ./helpers { daily, position, readme_car, unit }
 import ./sites { random_site }
 
 fn gaps(planned: Plan) -> (Int?, Int?) {
@@ -16,7 +16,8 @@ test "the smallest gaps are counted in periods, between the dates after the star
 }
 
 test "old scrap is listed, but doesn't count toward either gap" {
-  request = car_with_scrap()
+  var request = readme_car(:staggered(Stagger { gap: 2 }), 40)
+  request.units.append(["X", "Y"].map(name => unit(name, 60_000, wear: 60_000)))
   planned = plan(request)
   expect planned.replacements.map(milestone => milestone.unit).join("") == "XYABCDE"
   expect planned.replacements.map(milestone => milestone.date)

@@ -2,8 +2,8 @@
 
 import rotation { Buying, DateKind, Goal, Request, Stagger, plan }
 import ./helpers {
-  car, car_with_buying, daily, duty_and_standbys, layouts, periods_before, position, priced,
-  readme_car, unit,
+  car, car_with_buying, directional_car, duty_and_standbys, layouts, periods_before, priced, pumps,
+  readme_car,
 }
 import ./model
 import ./sites { random_site, with_buying }
@@ -90,13 +90,8 @@ test "units with different lives don't drift together" {
 }
 
 test "units that can never share a position are spaced, though they wear at different paces" {
-  var request = priced(car(4, 4, 500), 1)
+  var request = priced(directional_car(500), 1)
   request.positions[0].rate = each(10, 11, 13)
-  for at, edit tire in request.units {
-    side = if at % 2 == 0 { "left" } else { "right" }
-    tire.fits = :only(["front {side}", "rear {side}"])
-  }
-
   goal = Goal.staggered(Stagger { gap: 8, look_ahead: 0, first: :step_downs })
   planned = plan(Request { ..request, goal })
   expect planned.step_downs.size >= 20 and planned.smallest_step_down_gap() is some(8..)
@@ -105,9 +100,7 @@ test "units that can never share a position are spaced, though they wear at diff
 // Even wear puts these units aside with life left, and so buys more than one in a period.
 test "short-lived units reach a gap that's in reach, through every generation" {
   (limits, rates) = each(([11, 11, 11, 11], [6, 1, 1, 1]), ([18, 18, 18, 18], [10, 3, 2, 1]))
-  units = List.filled_by(4, at => unit("u{at}", limits[at]))
-  positions = List.filled_by(4, at => position("p{at}", rates[at], "u{at}"))
-  request = priced(daily(units, positions, 4, 400), 1)
+  request = priced(Request { ..pumps(limits, rates, 4), periods: 400 }, 1)
   expect plan(request).step_downs.size > 400
 
   planned =

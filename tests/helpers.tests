@@ -3,6 +3,15 @@ import rotation {
 }
 import time { Date }
 
+const short_search = Stagger { gap: 2, look_ahead: 10, tries: 20 }
+
+// Even wear, and a quick stagger with each kind of date first.
+pub const goals: List<Goal> = [
+  :even,
+  :staggered(short_search),
+  :staggered(Stagger { ..short_search, first: :step_downs }),
+]
+
 pub fn unit(name: Str, limit: Int, wear: Int = 0, take fits: Fit = :anywhere) -> Unit {
   Unit { name, limit, wear, fits }
 }
@@ -65,12 +74,20 @@ pub fn car(tires: Int, swaps: Int, periods: Int) -> Request {
   daily(names[..tires].map(name => unit(name, 600)), positions, swaps, periods)
 }
 
-// README.md's car, and then two tires that are already at their limits.
-pub fn car_with_scrap() -> Request {
-  good = ["A", "B", "C", "D", "E"].map(name => unit(name, 60_000))
-  scrap = ["X", "Y"].map(name => unit(name, 60_000, wear: 60_000))
+// A car with four tires, which each keep to their own side.
+pub fn directional_car(periods: Int) -> Request {
+  var request = car(4, 4, periods)
+  for at, edit tire in request.units {
+    side = if at % 2 == 0 { "left" } else { "right" }
+    tire.fits = :only(["front {side}", "rear {side}"])
+  }
+
+  request
+}
+
+pub fn readme_car(goal: Goal, periods: Int) -> Request {
   Request {
-    units: good + scrap,
+    units: ["A", "B", "C", "D", "E"].map(name => unit(name, 60_000)),
     positions: [
       position("front left", 4000, "A"),
       position("front right", 4000, "B"),
@@ -80,20 +97,22 @@ pub fn car_with_scrap() -> Request {
     swaps_per_service: 4,
     start: Date { year: 2027, month: 2, day: 1 },
     interval: :months(3),
-    periods: 40,
-    goal: :staggered(Stagger { gap: 2 }),
+    periods,
+    goal,
   }
-}
-
-pub fn readme_car(goal: Goal, periods: Int) -> Request {
-  var request = Request { ..car_with_scrap(), periods, goal }
-  request.units.truncate(5)
-  request
 }
 
 // README.md's car, with each tire priced at 150, a lead time of 1 and 100 periods.
 pub fn car_with_buying(goal: Goal) -> Request {
   priced(readme_car(goal, 100), 150, Buying { lead_time: 1 })
+}
+
+// New pumps, of which any beyond the positions are spares. If the first position is the duty, the
+// plan lasts until all have stepped down.
+pub fn pumps(lives: [Int], rates: [Int], swaps: Int) -> Request {
+  units = List.filled_by(lives.size, at => unit("u{at}", lives[at]))
+  positions = List.filled_by(rates.size, at => position("p{at}", rates[at], "u{at}"))
+  daily(units, positions, swaps, lives.sum() / rates[0] + 1)
 }
 
 // Three new pumps, with A on duty and the others in lightly worn standbys. A period is a month.

@@ -124,3 +124,12 @@ pub fn filled_rates(request: Request, layout: [Text?]) -> List<Int> {
 }
 
 pub fn filled(layout: [Text?]) -> Int { layout.count(held => held is not none) }
+
+// Even wear makes this as great as it can, by giving the units with the most life the highest
+// rates.
+pub fn life_times_rate(request: Request, layout: [Text?]) -> i128 {
+  request.units.sum(unit => {
+    at = layout.find_where(held => held == unit.name) else return i128(0)
+    i128(unit.limit - unit.wear) * request.positions[at].rate
+  })
+}

@@ -1,15 +1,10 @@
 // The rules of buying, on random sites.
 
-import rotation { Buying, DateKind, Goal, PassedOver, Plan, Purchase, Request, Stagger, Unit, plan }
+import rotation { Buying, DateKind, PassedOver, Plan, Purchase, Request, Unit, plan }
 import ./checks { expect_fullest_and_harshest }
-import ./helpers { priced }
+import ./helpers { goals, priced }
 import ./model
 import ./sites { random_site, with_buying }
-
-fn each_goal() -> Goal {
-  stagger = Stagger { gap: 2, look_ahead: 10, tries: 20 }
-  each(Goal.even, :staggered(stagger), :staggered(Stagger { ..stagger, first: :step_downs }))
-}
 
 fn is_due(request: Request, kind: DateKind, unit: Unit) -> Bool {
   match kind {
@@ -50,7 +45,7 @@ fn bought_by_hand(request: Request, buying: Buying, planned: Plan) -> Plan? {
 test "a plan buys just what the rules call for" {
   seed = u64(each(0..200))
   site = each(model.random_request(seed), random_site(seed, 8))
-  request = Request { ..with_buying(site, seed), goal: each_goal() }
+  request = Request { ..with_buying(site, seed), goal: each(goals) }
   for rotate_every in [1, 3] {
     planned = plan(Request { ..request, rotate_every })
     expect bought_by_hand(request, try request.buying, planned) == planned
@@ -59,7 +54,7 @@ test "a plan buys just what the rules call for" {
 
 test "each service fills the most and the harshest positions that it can with what has arrived" {
   seed = u64(each(0..100))
-  request = Request { ..with_buying(random_site(seed, 8), seed), goal: each_goal() }
+  request = Request { ..with_buying(random_site(seed, 8), seed), goal: each(goals) }
   for (now, layout) in model.services(request) { expect_fullest_and_harshest(now, layout) }
 }
 
@@ -85,7 +80,7 @@ test "a site that starts in good order is never short, with a swap for each posi
     ..request,
     swaps_per_service: request.positions.size,
     periods: 40,
-    goal: each_goal(),
+    goal: each(goals),
     rotate_every: each(1, 6),
   })
 

@@ -1,6 +1,9 @@
 import rotation { DateKind, Plan, Request, Stagger, plan }
 import ./checks { expect_fullest_legal_layout }
-import ./helpers { car, daily, duty_and_standbys, gap_within, layouts, position, priced, unit }
+import ./helpers {
+  car, daily, directional_car, duty_and_standbys, gap_within, layouts, position, priced, pumps,
+  unit,
+}
 import ./model
 import ./sites { random_site, with_buying }
 
@@ -33,13 +36,7 @@ test "equal positions are staggered by resting a spare, as widely as is possible
 }
 
 test "units that can never share a position are spaced apart too" {
-  var request = car(4, 4, 200)
-  for at, edit tire in request.units {
-    side = if at % 2 == 0 { "left" } else { "right" }
-    tire.fits = :only(["front {side}", "rear {side}"])
-  }
-
-  expect is_spaced(staggered(request, 4), 4, 4)
+  expect is_spaced(staggered(directional_car(200), 4), 4, 4)
 }
 
 test "pumps with years of life are spaced apart when most positions are standbys" {
@@ -49,11 +46,10 @@ test "pumps with years of life are spaced apart when most positions are standbys
 }
 
 // One duty position and a standby for each other pump.
-fn pumps(count: Int, duty: Int, standby: Int) -> Request {
-  units = List.filled_by(count, at => unit("u{at}", 30_000))
-  positions =
-    List.filled_by(count, at => position("p{at}", if at == 0 { duty } else { standby }, "u{at}"))
-  daily(units, positions, 2, 1200)
+fn each_pump_site() -> Request {
+  (count, duty, standby) = (each(2, 3, 4), each(168, 720), each(0, 2, 5, 10))
+  rates = [duty] + List.filled(count - 1, standby)
+  Request { ..pumps(List.filled(count, 30_000), rates, 2), periods: 1200 }
 }
 
 // The fewest periods between two pumps wearing out, and between two becoming unfit for duty.
@@ -94,7 +90,7 @@ fn run_in_turn(take now: Request) -> List<Request> {
 }
 
 test "a gap is reached if running the pumps in turn would reach it" {
-  request = pumps(each(2, 3, 4), each(168, 720), each(0, 2, 5, 10))
+  request = each_pump_site()
   gap = each(3, 6, 12)
   in_turn = smallest_gaps(run_in_turn(request))
   expect is_spaced(staggered(request, gap), request.units.size, min(gap, in_turn.worn_out))
@@ -102,7 +98,7 @@ test "a gap is reached if running the pumps in turn would reach it" {
 
 // Spacing the replacements comes first, so this asks for no more than running in turn gives those.
 test "pumps become unfit for duty a gap apart, if running them in turn would do that too" {
-  var request = pumps(each(2, 3, 4), each(168, 720), each(0, 2, 5, 10))
+  var request = each_pump_site()
   in_turn = smallest_gaps(run_in_turn(request))
   gap = each(3, 6, 12)
   if min(in_turn.worn_out, in_turn.unfit) < gap { return }

@@ -3,15 +3,8 @@
 
 import random
 import rotation { Request, Stagger, Unit, plan }
-import ./helpers { daily, position, priced, unit }
+import ./helpers { priced, pumps }
 import ./model
-
-// Any pumps beyond the positions are spares. The plan lasts until all have stepped down.
-fn pumps(lives: [Int], rates: [Int], swaps: Int) -> Request {
-  units = List.filled_by(lives.size, at => unit("u{at}", lives[at]))
-  positions = List.filled_by(rates.size, at => position("p{at}", rates[at], "u{at}"))
-  daily(units, positions, swaps, lives.sum() / rates[0] + 1)
-}
 
 fn reaches(request: Request, gap: Int, tries: Int? = none) -> Bool {
   stagger = Stagger { gap, look_ahead: 0, tries, first: :step_downs }

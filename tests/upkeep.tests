@@ -1,9 +1,9 @@
 // What a service between rotations may move.
 
 import random
-import rotation { Goal, Position, Request, Stagger, Unit, plan }
+import rotation { Position, Request, Unit, plan }
 import ./checks { expect_fullest, expect_fullest_legal_layout }
-import ./helpers { daily, layouts, on, position, unit }
+import ./helpers { daily, goals, layouts, on, position, unit }
 import ./model
 import ./sites { random_site, with_buying }
 
@@ -176,8 +176,6 @@ fn disrupted_site(seed: u64) -> Request {
 
 // Each service between rotations, with the request as it finds it.
 fn upkeeps(site: Request, seed: u64) -> List<(Request, List<Text?>)> {
-  stagger = Stagger { gap: 2, look_ahead: 10, tries: 20 }
-  goals = [Goal.even, :staggered(stagger), :staggered(Stagger { ..stagger, first: :step_downs })]
   var request = if seed % 2 == 0 { with_buying(site, seed) } else { site }
   request.goal = goals[Int(seed % 3)]
   request.rotate_every = [2, 3, 4, 6, 1000][Int(seed % 5)]
@@ -313,21 +311,13 @@ test "each unit that's moved across or down has to be, to fill as many positions
   }
 }
 
-// The sum of life times rate, which even wear makes as great as it can.
-fn score(now: Request, layout: [Text?]) -> Int {
-  now.units.sum(used => {
-    at = layout.find(used.name) else return 0
-    (used.limit - used.wear) * now.positions[at].rate
-  })
-}
-
 // Whether another choice of spares would serve the same rates, and give fresher ones harsher
 // positions.
 fn misses_a_fresher_spare(now: Request, layout: [Text?]) -> Bool {
   model.legal_layouts(now).any(other => {
     model.filled_rates(now, other) == model.filled_rates(now, layout)
       and working(now).all(home => other.find(home.holds) == layout.find(home.holds))
-      and score(now, other) > score(now, layout)
+      and model.life_times_rate(now, other) > model.life_times_rate(now, layout)
   })
 }
 
