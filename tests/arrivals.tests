@@ -49,7 +49,7 @@ test "each service fills as many positions as it can with the units that have ar
   }
 }
 
-test "on larger sites too, and they're the harshest ones, under either goal" {
+test "with arrivals, a larger site fills the most and harshest positions, under either goal" {
   seed = u64(each(0..100))
   var request = with_arrivals(random_site(seed, 12), seed)
   stagger = Stagger { gap: 2, look_ahead: 10, tries: 20, first: each(DateKind.all) }

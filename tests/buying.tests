@@ -69,7 +69,7 @@ fn harsh_and_gentle(buying: Buying) -> Plan {
   plan(priced(daily([unit("a", 10)], [position("p", 4, "a"), position("q", 1)], 2, 4), 5, buying))
 }
 
-test "the old unit serves on in a gentler position" {
+test "a unit that has had its new one serves on in a gentler position" {
   planned = harsh_and_gentle(Buying {})
   expect bought(planned) == ["new 1, a, 01-03, 01-03", "new 2, new 1, 01-05, 01-05"]
   expect planned.periods[2..].all(period => period.layout == ["new 1", "a"])
@@ -107,7 +107,7 @@ test "my names are skipped, and nothing is bought if a new one would already be 
   expect plan(request) fails :held_before_arrival("b")
 }
 
-test "names go on in order past each of mine" {
+test "new units are numbered in order, past each name that I've used" {
   var request = one_position(lead_time: 0)
   request.units.append(["new 2", "new 3", "new 5"].map(name => unit(name, 0)))
   expect plan(request).purchases.map(purchase => purchase.name) == ["new 1", "new 4", "new 6"]

@@ -18,7 +18,7 @@ test "units move over one at a time, until the gentle position is the empty one"
   expect layouts(plan(request).periods) == "a-b ab- ab- ab-"
 }
 
-test "a harsher position isn't emptied on the way" {
+test "a harsher position isn't emptied to begin a chain of moves" {
   units = [unit("a", 99, fits: :only(["p", "q"])), unit("b", 99, fits: :only(["q", "r"]))]
   request = daily(units, [position("p", 5), position("q", 9, "a"), position("r", 1, "b")], 1, 4)
   expect layouts(plan(request).periods) == "-ab -ab -ab -ab"

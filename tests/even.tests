@@ -78,7 +78,7 @@ test "when units are short, the gentlest position is the one left empty" {
   expect layouts(plan(request).periods) == "-a"
 }
 
-test "the largest amounts don't overflow" {
+test "the largest amounts don't overflow in even wear" {
   most = 1_000_000_000_000_000
   units = [unit("a", most, wear: 1), unit("b", most), unit("c", 0, wear: most)]
   periods = plan(daily(units, [position("p", most - 1, "a"), position("q", 1, "b")], 2, 3)).periods

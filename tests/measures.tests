@@ -91,7 +91,7 @@ test "even wear spends scarce swaps on the larger numbers" {
   expect plan(request).periods[19].wear[5..] == [60, 20]
 }
 
-test "a stagger shares them out" {
+test "with few swaps, a stagger still spaces tires and filters in different measures" {
   few_swaps = Request { ..car_with_filters(each(1, 1_000_000_000)), swaps_per_service: each(1, 2) }
   expect plan(few_swaps).smallest_gap() is some(2..)
 }

@@ -52,7 +52,7 @@ test "a plan buys just what the rules call for" {
   }
 }
 
-test "each service fills the most and the harshest positions that it can with what has arrived" {
+test "with buying, each service fills the most and the harshest positions that it can" {
   seed = u64(each(0..100))
   request = Request { ..with_buying(random_site(seed, 8), seed), goal: each(goals) }
   for (now, layout) in model.services(request) { expect_fullest_and_harshest(now, layout) }

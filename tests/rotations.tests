@@ -87,7 +87,7 @@ test "a car that's rotated once a year takes under half the swaps" {
   expect swap_total(yearly) <= 16 and swap_total(plan(readme_car(:even, 20))) == 35
 }
 
-test "a staggered car only has work at its rotations too" {
+test "a staggered car only has work at its rotations" {
   yearly = plan(Request { ..readme_car(:staggered(Stagger { gap: 2 }), 12), rotate_every: 4 })
   expect busy(yearly).all(number => number is 1 | 5 | 9)
 }

@@ -35,7 +35,7 @@ test "equal positions are staggered by resting a spare, as widely as is possible
   )
 }
 
-test "units that can never share a position are spaced apart too" {
+test "tires that keep to their own sides are spaced apart" {
   expect is_spaced(staggered(directional_car(200), 4), 4, 4)
 }
 
@@ -123,7 +123,7 @@ test "a plan that ends before anything wears out already prepares the stagger" {
   expect staggered(car(5, 4, 30), 8).periods == staggered(car(5, 4, 200), 8).periods[..30]
 }
 
-test "the stagger survives planning again at every service" {
+test "a stagger survives planning again at every service" {
   var request = car(5, 4, 1), retired = List<Int>()
   for day in 0..130 {
     planned = staggered(request, 5)
@@ -135,14 +135,14 @@ test "the stagger survives planning again at every service" {
   expect retired.size == 5 and every at in 1..5 { retired[at] - retired[at - 1] >= 5 }
 }
 
-test "with no tries, or nothing in sight, the plan is the even one" {
+test "a stagger with no tries, or no dates in sight, gives the even plan" {
   request = car(5, 4, 30)
   first = each(DateKind.all)
   stagger = each(Stagger { gap: 5, tries: 0, first }, Stagger { gap: 5, look_ahead: 0, first })
   expect plan(Request { ..request, goal: :staggered(stagger) }) == plan(request)
 }
 
-test "the largest amounts don't overflow" {
+test "the largest amounts don't overflow in a stagger" {
   most = 1_000_000_000_000_000
   positions = [position("p", most / 10, "a"), position("q", most / 20, "b")]
   request = daily([unit("a", most), unit("b", most), unit("c", most)], positions, 2, 40)
@@ -163,7 +163,7 @@ test "the dates that come first are never closer, within the gap, than in an eve
   expect gap_within(3, planned, first) >= gap_within(3, plan(request), first)
 }
 
-test "nor are they on larger sites, with few tries and no look-ahead" {
+test "on larger sites with few tries, the first dates are no closer than in an even plan" {
   request = Request { ..random_site(u64(each(0..40)), 6), periods: 600 }
   first = each(DateKind.all)
   stagger = Stagger { gap: 8, look_ahead: 0, tries: each(1, 25), first }
@@ -171,7 +171,7 @@ test "nor are they on larger sites, with few tries and no look-ahead" {
   expect gap_within(8, planned, first) >= gap_within(8, plan(request), first)
 }
 
-test "nor are they with buying, over the plan and its look-ahead together" {
+test "with buying, the first dates are no closer than in an even plan, look-ahead included" {
   seed = u64(each(0..60))
   request = Request { ..with_buying(random_site(seed, 4), seed), periods: 40 }
   first = each(DateKind.all)
@@ -190,7 +190,7 @@ test "nor are they with buying, over the plan and its look-ahead together" {
   expect short.purchases == whole.purchases[..short.purchases.size]
 }
 
-test "nor are they with fewer rotations, against an even plan that has the same ones" {
+test "with fewer rotations, the first dates are no closer than in an even plan with as few" {
   seed = u64(each(0..60))
   site = each(random_site(seed, 4), with_buying(random_site(seed, 4), seed))
   request = Request { ..site, periods: 40, rotate_every: [2, 3, 7, 25][Int(seed % 4)] }

@@ -11,7 +11,7 @@ test "pumps that become unfit for duty together are shown, though they wear out 
   expect planned.smallest_gap() == 12
 }
 
-test "with step-downs first, those pumps become unfit for duty a gap apart" {
+test "with step-downs first, three new pumps become unfit for duty a gap apart" {
   gap = each(3, 36, 39)
   planned = plan(duty_and_standbys(130, Stagger { gap, first: :step_downs }))
   expect planned.step_downs.size == 3

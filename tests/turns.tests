@@ -76,7 +76,7 @@ test "any gap is reached that running the pumps in turn would reach" {
   expect reaches(request, max(gap, 1), tries: 60)
 }
 
-test "and with buying, if each new pump takes the last turn" {
+test "with buying, any gap is reached that running old and new pumps in turn would reach" {
   var request = priced(random_pumps(u64(each(0..250))), 1)
   request.periods *= 3
   listed = List.filled_by(request.units.size, at => at)

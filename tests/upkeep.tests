@@ -69,7 +69,7 @@ test "a unit is moved across or down if a position would otherwise be short" {
   expect after_upkeep(units, positions, 1) == "-a"
 }
 
-test "but not if moving units up does as well, even with more swaps" {
+test "no unit is moved across or down if moving others up does as well, even with more swaps" {
   units = [fitting("a", "p q"), fitting("b", "p r"), fitting("c", "r t"), fitting("s", "q t")]
   positions = [
     position("p", 5),
@@ -81,7 +81,7 @@ test "but not if moving units up does as well, even with more swaps" {
   expect after_upkeep(units, positions, 2) == "asbc"
 }
 
-test "if just one of two positions can be filled that way, it's the harsher" {
+test "if making room for a spare can fill just one of two positions, it fills the harsher" {
   units = [fitting("a", "p q"), fitting("b", "r t"), fitting("s", "q t")]
   positions = [position("q", 9, "a"), position("p", 9), position("r", 3), position("t", 20, "b")]
   expect after_upkeep(units, positions, each(2, 9)) == "sa-b"
@@ -131,7 +131,7 @@ test "the freshest spares go in, and the freshest of those to the harshest posit
   expect after_upkeep(units, [position("p", 1), position("q", 5)], 9) == "ut"
 }
 
-test "that goes for the position that a unit moves up from, too" {
+test "the freshest spare takes the position that a unit moves up from" {
   units = [unit("a", 99), fitting("s", "q r", 50), fitting("t", "q r", 70)]
   positions = [position("p", 9), position("q", 5, "a"), position("r", 1)]
   expect after_upkeep(units, positions, 9) == "ats"
@@ -145,7 +145,7 @@ test "the freshest standby takes over duty, whether or not a spare can stand by 
   expect after_upkeep([unit("a", 70), unit("b", 90)], positions, 2) == "ba-"
 }
 
-test "but it's the gentlest standby that's left empty" {
+test "between rotations, the gentlest standby is left empty, though another is fresher" {
   positions = [position("p", 9), position("q", 2, "a"), position("r", 1, "b")]
   expect after_upkeep([unit("a", 90), unit("b", 70)], positions, 2) == "ba-"
 }
@@ -235,7 +235,7 @@ fn can_move_up(now: Request, layout: [Text?]) -> Bool {
   }
 }
 
-test "working units only stay or move up, unless no such layout is as full as any" {
+test "between rotations, working units only stay or move up, unless that would fill fewer" {
   seed = u64(each(0..600))
   site = each(model.random_request(seed), random_site(seed, 4), disrupted_site(seed))
   for (now, layout) in upkeeps(site, seed) {
@@ -336,7 +336,7 @@ test "between rotations with one swap, even wear can miss a fresher spare" {
   expect model.services(request)[1..].any(((now, layout)) => misses_a_fresher_spare(now, layout))
 }
 
-test "on larger sites, all is filled that can be, and no working unit is taken out of use" {
+test "between rotations, a large site fills all it can, and takes no working unit out of use" {
   seed = u64(each(0..300))
   for (now, layout) in upkeeps(random_site(seed, 16), seed) {
     expect_fullest(now, layout)
