@@ -49,8 +49,9 @@ pub data Stagger {
   gap: Positive,
   // How many periods past the plan's end to look for dates that would be too close together.
   look_ahead: Count = 1000,
-  // The most alternatives to try. Each costs about as much as a plan that includes the look-ahead.
-  // Left out, it's from 200 for a large site up to 2,000 for a small one.
+  // The most alternatives to try in a search. Each costs about as much as a plan that includes the
+  // look-ahead. Left out, it's from 200 for a large site up to 2,000 for a small one. A site with
+  // more dates than periods may be searched twice: for its early dates, and then for them all.
   tries: Count? = none,
   // Which dates to space first. The others are spaced as far as that allows. It's always the
   // step-downs if buying is at step-downs, and the budget covers some unit's price.

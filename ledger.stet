@@ -1,7 +1,7 @@
 // Turns the layouts that the planner chose into the periods that a caller sees.
 //
-// It trusts nothing about how they were chosen. It works from the caller's own request, and refuses
-// a layout that breaks a rule.
+// It trusts nothing about how they were chosen, and refuses a layout that breaks a rule. It works
+// from the caller's request with the units that were bought added, and account.stet checks those.
 
 import time { Date }
 import ./inputs { Position, Request, Unit, Wear }

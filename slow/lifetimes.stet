@@ -1,7 +1,6 @@
-// Checks that a staggered year of 60 units with buying takes under a minute, however long they
-// last.
-// It takes a few minutes in all: run `stet build slow/lifetimes.stet -o tmp/lifetimes`, and then
-// that.
+// Checks that a staggered year of 60 units with buying takes under a minute, for lives from 1 to 60
+// periods. It takes a few minutes in all: run `stet build slow/lifetimes.stet -o tmp/lifetimes`,
+// and then that.
 
 import rotation { Buying, DateKind, Position, Request, Stagger, Unit }
 import tasks
