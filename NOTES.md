@@ -14,13 +14,13 @@
 9. Each gap is the true smallest between its listed dates after the start.
 10. The dates that a stagger puts first are never closer, up to the gap that I asked for, than an
     even plan with the same buying and rotations would have them. That's in a plan that runs until
-    the last of them, or with buying, over the plan and its look-ahead together. I choose which dates
-    come first, unless I buy at step-downs and the budget covers some unit's price. Then step-downs
-    do, and I get the same plan whichever I chose.
+    the last of them, or with buying, over the plan and its look-ahead together. I choose which
+    dates come first, unless I buy at step-downs and the budget covers some unit's price. Then
+    step-downs do, and I get the same plan whichever I chose.
 11. No unit serves before it arrives, and no purchase arrives sooner than the lead time after its
     order.
-12. The total is exactly the sum of the purchases, and never over budget. Nothing is bought twice for
-    one unit, or for one that isn't due.
+12. The total is exactly the sum of the purchases, and never over budget. Nothing is bought twice
+    for one unit, or for one that isn't due.
 13. Buying at step-downs, with no lead time, no budget and a swap for each position, I'm never short
     if each position starts with a priced unit that fits it and hasn't stepped down.
 14. Between rotations, a service has no work at all if every position holds a unit that can serve
